@@ -4,4 +4,45 @@ import ./layouts { Layouts, TypeId }
 pub data Description {
   layouts: Layouts,
   objects: Map<Text, TypeId> = Map(),  // the objects that were named by `let`
+  facts: List<Fact> = [],
+}
+
+// One line of the input. It has several comparisons if they're chained, as in `1 <= x <= 9`.
+pub data Fact { file: Text, line: Int, text: Text, comparisons: List<Comparison> }
+
+pub type Comparison =
+  | numbers(Number, Relation, Number)
+  | same(Pointer, Pointer)
+  | different(Pointer, Pointer)
+
+// A field's value plus a constant, or just the constant. The sum is exact, and never wraps.
+pub data Number { field: FieldPath?, constant: i128 }
+
+pub type Pointer = null | stored_in(FieldPath) | address_of(FieldPath)
+
+// `object` is a position in Description.objects.
+pub data FieldPath { object: Size, steps: List<Step> }
+
+// A path either follows a pointer, or enters a field or an element, by its position.
+pub type Step = follow | enter(Size)
+
+// A symbol comes before any that it starts with, since they're tried in this order.
+pub table Relation | symbol: Str {
+  equal            | "=="
+  unequal          | "!="
+  at_most          | "<="
+  at_least         | ">="
+  below            | "<"
+  above            | ">"
+}
+
+pub fn Relation.holds(self, left: i128, right: i128) -> Bool {
+  match self {
+    :equal => left == right
+    :unequal => left != right
+    :at_most => left <= right
+    :at_least => left >= right
+    :below => left < right
+    :above => left > right
+  }
 }

@@ -1,12 +1,15 @@
 // Reads the input language, which README.md describes.
-import ./description { Description }
+import scan
+import ./description { Description, Fact }
 import ./layouts { Layouts, RecordKind, TypeId }
+import ./parse_facts { parse_comparisons }
 import ./tokens { Tokens }
 
 const keywords: List<Text> = ["struct", "union", "let", "null"]
 
 // Adds one file's statements. They can use all that earlier files declared.
-pub fn add_file(edit description: Description, text: Str) {
+pub fn add_file(edit description: Description, file: Str, text: Str) {
+  lines = scan.LineIndex.new(text)
   var input = Tokens.new(text)
   input.eat_line_breaks()
   while not input.is_at_end() {
@@ -17,7 +20,10 @@ pub fn add_file(edit description: Description, text: Str) {
     } else if input.eat_keyword("let") {
       parse_object(edit input, edit description)
     } else {
-      fail input.error("expected a declaration")
+      start = input.offset()
+      comparisons = parse_comparisons(edit input, description)
+      line = lines.line_at(start)
+      description.facts.push(Fact { file, line, text: input.text_since(start), comparisons })
     }
 
     if not input.eat_line_breaks() and not input.is_at_end() {

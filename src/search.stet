@@ -1,0 +1,214 @@
+// Chooses values that keep every gap and avoid every forbidden equality.
+//
+// It starts from values that keep the gaps. While two that have to differ are equal, it decides
+// which is the greater, and adds that as one more gap. At a dead end it goes back to the latest
+// decision that had a part in it (conflict-directed backjumping). It never tries values one by one,
+// so the width of a range costs nothing.
+import ./bounds { Gap, Range }
+
+// Says that `left != right + offset`, for two variables.
+pub data Unequal { left: Size, right: Size, offset: i128 }
+
+// `ranges` have to be narrowed by `gaps` already. Returns none if there's no solution.
+pub fn choose_values(ranges: [Range], gaps: [Gap], unequals: [Unequal]) -> List<i128>? {
+  var search = Search.new(ranges, gaps, unequals)
+  while search.next_violation() is some(unequal) {
+    if not search.separate(unequal) { return none }
+  }
+
+  search.values
+}
+
+// Positions in Search.decisions. The gaps of those decisions can't all be kept.
+type Blame = Set<Size>
+
+type Decision {
+  gap: Gap,
+  untried: Gap?,         // the other way round, until this way has failed
+  blame: Blame = Set(),  // why the first way failed, once it has
+  trail_size: Size,
+}
+
+// A gap, and the decision that added it, if one did.
+type Link { gap: Gap, decision: Size? }
+
+// The highest value that a variable can have, and the link that lowered it last.
+type Ceiling { value: i128, cause: Link? = none }
+
+type Search {
+  ranges: [Range],
+  values: List<i128>,  // always keep every link, and are never above their ceilings
+  ceilings: List<Ceiling>,
+  links_by_lower: List<List<Link>>,
+  links_by_upper: List<List<Link>>,
+  unequals_of: List<List<Unequal>>,
+  unchecked: Worklist,             // has at least one variable of each violated Unequal
+  pending: Deque<Link> = Deque(),  // links that a change has yet to be passed along
+  decisions: List<Decision> = [],
+  trail: List<(Size, Ceiling)> = [],  // what the ceilings were before the decisions
+}
+
+fn Search.new(ranges: [Range], gaps: [Gap], unequals: [Unequal]) -> Search {
+  count = ranges.size
+  nearest_zero = ranges.map(range => i128(0).clamp(range.low, range.high))
+  var search = Search {
+    ranges,
+    values: bounds.raise(nearest_zero, gaps) else panic("the ranges were narrowed by these gaps"),
+    ceilings: ranges.map(range => Ceiling { value: range.high }),
+    links_by_lower: List.filled(count, []),
+    links_by_upper: List.filled(count, []),
+    unequals_of: List.filled(count, []),
+    unchecked: Worklist.new(count),
+  }
+
+  for gap in gaps { search.add_link(Link { gap, decision: none }) }
+  for unequal in unequals {
+    search.unequals_of[unequal.left].push(unequal)
+    search.unequals_of[unequal.right].push(unequal)
+    search.unchecked.add(unequal.left)
+  }
+
+  search
+}
+
+fn Search.add_link(edit self, link: Link) {
+  @links_by_lower[link.gap.lower].push(link)
+  @links_by_upper[link.gap.upper].push(link)
+}
+
+fn Search.next_violation(edit self) -> Unequal? {
+  while @unchecked.next() is some(variable) {
+    for unequal in @unequals_of[variable] {
+      if @values[unequal.left] == @values[unequal.right] + unequal.offset {
+        @unchecked.add(variable)
+        return unequal
+      }
+    }
+  }
+
+  none
+}
+
+// Decides which side is the greater. Returns false if that shows that there's no solution.
+fn Search.separate(edit self, unequal: Unequal) -> Bool {
+  Unequal { left, right, offset } = unequal
+  var first = Gap { lower: right, upper: left, least: offset + 1 }
+  var second = Gap { lower: left, upper: right, least: 1 - offset }
+  if @headroom(right) >= @headroom(left) { swap(edit first, edit second) }
+
+  @decisions.push(Decision { gap: first, untried: second, trail_size: @trail.size })
+  while @apply_last_decision() is some(blame) {
+    if not @backjump(blame) { return false }
+  }
+
+  true
+}
+
+fn Search.headroom(self, variable: Size) -> i128 { @ceilings[variable].value - @values[variable] }
+
+// Returns the decisions to blame if the gap can't be kept.
+fn Search.apply_last_decision(edit self) -> Blame? {
+  last = @decisions.size - 1
+  link = Link { gap: @decisions[last].gap, decision: last }
+  @add_link(link)
+  if @lower_ceilings(link) is some(stuck) { return @blame_for(stuck, last) }
+
+  // The ceilings are a solution, and the lesser of two solutions is one too. So this keeps the
+  // older gaps, and nothing that's raised afterwards can pass its ceiling.
+  for (variable, _) in @trail[@decisions[last].trail_size..] {
+    if @values[variable] > @ceilings[variable].value {
+      @values[variable] = @ceilings[variable].value
+      @unchecked.add(variable)
+    }
+  }
+
+  @raise_values(link)
+  none
+}
+
+// Returns a variable that's left with no value, or whose ceiling would fall for ever.
+fn Search.lower_ceilings(edit self, added: Link) -> Size? {
+  @pending.push_back(added)
+  while @pending.pop_front() is some(link) {
+    Gap { lower, upper, least } = link.gap
+    limit = @ceilings[upper].value - least
+    if @ceilings[lower].value <= limit { continue }
+
+    @trail.push((lower, replace(edit @ceilings[lower], Ceiling { value: limit, cause: link })))
+    if lower == added.gap.upper or limit < @ranges[lower].low {
+      @pending.clear()
+      return lower
+    }
+
+    for next in @links_by_upper[lower] { @pending.push_back(next) }
+  }
+
+  none
+}
+
+fn Search.raise_values(edit self, added: Link) {
+  @pending.push_back(added)
+  while @pending.pop_front() is some(link) {
+    Gap { lower, upper, least } = link.gap
+    needed = @values[lower] + least
+    if @values[upper] >= needed { continue }
+
+    @values[upper] = needed
+    @unchecked.add(upper)
+    for next in @links_by_lower[upper] { @pending.push_back(next) }
+  }
+}
+
+// Follows the links that lowered a ceiling. They either end, or loop through the last decision.
+fn Search.blame_for(self, stuck: Size, last: Size) -> Blame {
+  var blame = Set<Size>(), variable = stuck
+  while @ceilings[variable].cause is some(link) {
+    if link.decision == last and blame.has(last) { break }
+    if link.decision is some(decision) { blame.add(decision) }
+    variable = link.gap.upper
+  }
+
+  blame
+}
+
+// Takes decisions back until it finds one that's to blame and has a way left to try, and turns that
+// one round. Returns false if there's none.
+fn Search.backjump(edit self, take blame: Blame) -> Bool {
+  while @decisions.pop() is some(decision) {
+    @undo(decision)
+    if not blame.swap_remove(@decisions.size) { continue }
+    if decision.untried is some(gap) {
+      @decisions.push(Decision { gap, untried: none, blame, trail_size: @trail.size })
+      return true
+    }
+
+    blame.add_all(decision.blame)
+  }
+
+  false
+}
+
+// The values stay as they are, since they still keep the gaps that remain.
+fn Search.undo(edit self, decision: Decision) {
+  _ = @links_by_lower[decision.gap.lower].pop()
+  _ = @links_by_upper[decision.gap.upper].pop()
+  for (variable, ceiling) in reverse @trail[decision.trail_size..] { @ceilings[variable] = ceiling }
+  @trail.truncate(decision.trail_size)
+}
+
+// A queue of variables, which holds each at most once.
+type Worklist { queue: Deque<Size>, is_queued: List<Bool> }
+
+fn Worklist.new(count: Size) -> Worklist {
+  Worklist { queue: Deque(), is_queued: List.filled(count, false) }
+}
+
+fn Worklist.add(edit self, variable: Size) {
+  if not replace(edit @is_queued[variable], true) { @queue.push_back(variable) }
+}
+
+fn Worklist.next(edit self) -> Size? {
+  variable = try @queue.pop_front()
+  @is_queued[variable] = false
+  variable
+}

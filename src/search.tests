@@ -1,0 +1,88 @@
+import random
+
+fn solve(ranges: [Range], gaps: [Gap], unequals: [Unequal]) -> List<i128>? {
+  choose_values(try bounds.narrow(ranges, gaps), gaps, unequals)
+}
+
+// Looks only at the variables that have values so far.
+fn is_allowed(values: [i128], gaps: [Gap], unequals: [Unequal]) -> Bool {
+  for Gap { lower, upper, least } in gaps {
+    if max(lower, upper) < values.size and values[upper] < values[lower] + least { return false }
+  }
+
+  for Unequal { left, right, offset } in unequals {
+    if max(left, right) < values.size and values[left] == values[right] + offset { return false }
+  }
+
+  true
+}
+
+// The plain version, which tries every value of each variable in turn.
+fn can_extend(values: List<i128>, ranges: [Range], gaps: [Gap], unequals: [Unequal]) -> Bool {
+  if not is_allowed(values, gaps, unequals) { return false }
+  range = ranges.get(values.size) else return true
+  for value in Int(range.low)..=Int(range.high) {
+    if can_extend(values + [i128(value)], ranges, gaps, unequals) { return true }
+  }
+
+  false
+}
+
+// These are drawn to be about as often solvable as not, so that the search has to go back a lot.
+test "a solution is found just when trying every value finds one" {
+  var rng = random.new(1), solved_count = 0
+  for _ in 0..1500 {
+    count = 2 + rng.below(7)
+    ranges = List.filled_by(count, _ => Range { low: -rng.below(2), high: 1 + rng.below(2) })
+    var gaps = List<Gap>(), unequals = List<Unequal>()
+    for _ in 0..rng.below(5) {
+      gaps.push(Gap { lower: rng.below(count), upper: rng.below(count), least: rng.below(3) - 1 })
+    }
+
+    for _ in 0..rng.below(6 * count) {
+      left = rng.below(count)
+      right = (left + 1 + rng.below(count - 1)) % count
+      unequals.push(Unequal { left, right, offset: rng.below(3) - 1 })
+    }
+
+    found = solve(ranges, gaps, unequals)
+    expect (found is not none) == can_extend([], ranges, gaps, unequals)
+    values = found else continue
+    solved_count += 1
+    expect is_allowed(values, gaps, unequals)
+    for i, range in ranges { expect range.low <= values[i] <= range.high }
+  }
+
+  expect 400 < solved_count < 1100
+}
+
+const any_i64 = Range { low: Int.min_value(), high: Int.max_value() }
+
+fn all_different(count: Size) -> List<Unequal> {
+  var unequals = List<Unequal>()
+  for right in 0..count {
+    for left in 0..right { unequals.push(Unequal { left, right, offset: 0 }) }
+  }
+
+  unequals
+}
+
+test "values start as near to zero as they can" {
+  ranges = [any_i64, Range { ..any_i64, low: 6 }, Range { ..any_i64, high: -3 }]
+  expect solve(ranges, [], []) == [0, 6, -3]
+  expect solve([any_i64, any_i64], [], all_different(2)) == [0, 1]
+}
+
+test "a variable can't differ from itself" {
+  expect solve([any_i64], [], [Unequal { left: 0, right: 0, offset: 0 }]) is none
+}
+
+test "different values fill a range exactly, and one more doesn't fit" {
+  expect solve(List.filled(40, Range { low: 1, high: 40 }), [], all_different(40)) is not none
+  expect solve(List.filled(6, Range { low: 1, high: 5 }), [], all_different(6)) is none
+}
+
+test "a dead end doesn't retry the decisions that had no part in it" {
+  gaps = [Gap { lower: 38, upper: 39, least: 0 }, Gap { lower: 39, upper: 38, least: 0 }]
+  expect solve(List.filled(40, any_i64), gaps, all_different(40)) is none
+}

@@ -15,11 +15,13 @@ pub type Presence = undecided | absent | present
 // A field or an element of a type.
 pub data Member { owner: TypeId, position: Size }
 
+// Why some facts can't all hold.
 pub type Clash =
   | union_members(Member, Member)
   | two_containers(Member, Member)
   | null_and_object
   | same_and_different
+  | no_values
 
 pub data Container { place: PlaceId, position: Size }
 

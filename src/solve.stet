@@ -1,0 +1,114 @@
+// Decides whether some facts can all hold. If they can, it gives the places that they need, and a
+// value for each number among them.
+import ./bounds { Gap, Range }
+import ./description { Description, Number, Relation }
+import ./layouts { Layouts }
+import ./places { Clash, PlaceId, Places }
+import ./search { Unequal }
+
+// `range` is what the facts leave of the field's range, before any `!=` is considered.
+pub data Choice { value: i128, range: Range }
+
+pub data Solution { places: Places, numbers: Map<PlaceId, Choice> }
+
+// A Number whose path has been followed.
+type Term { place: PlaceId?, constant: i128 }
+
+// `chosen` has positions in Description.facts.
+pub fn solve(description: Description, chosen: [Size]) -> Solution fails Clash {
+  layouts = description.layouts
+  var places = Places.new(description)
+  var differences = List<(PlaceId?, PlaceId?)>(), relations = List<(Term, Relation, Term)>()
+  for position in chosen {
+    for comparison in description.facts[position].comparisons {
+      match comparison {
+        :numbers(left, relation, right) => {
+          first = term_for(edit places, layouts, left)
+          second = term_for(edit places, layouts, right)
+          relations.push((first, relation, second))
+        }
+        :same(left, right) => {
+          first = places.pointee(layouts, left)
+          second = places.pointee(layouts, right)
+          places.make_same(layouts, first, second)
+        }
+        :different(left, right) => {
+          first = places.pointee(layouts, left)
+          second = places.pointee(layouts, right)
+          differences.push((first, second))
+        }
+      }
+    }
+  }
+
+  // A difference from `null` leaves no choice of which object to make, and may settle the others.
+  differences.sort_by(((left, right)) => left is not none and right is not none)
+  for (left, right) in differences { places.make_different(left, right) }
+
+  numbers = choose_numbers(layouts, places, relations)
+  Solution { places, numbers }
+}
+
+fn term_for(edit places: Places, layouts: Layouts, number: Number) -> Term {
+  path = number.field else return Term { place: none, constant: number.constant }
+  Term { place: places.reach(layouts, path), constant: number.constant }
+}
+
+// No number affects which places exist, so numbers can wait until every merge is done.
+fn choose_numbers(
+  layouts: Layouts,
+  places: Places,
+  relations: [(Term, Relation, Term)],
+) -> Map<PlaceId, Choice> {
+  var system = System {}
+  for (left, relation, right) in relations {
+    first = system.variable_for(layouts, places, left.place)
+    second = system.variable_for(layouts, places, right.place)
+    system.relate(first, relation, second, right.constant - left.constant)
+  }
+
+  ranges = bounds.narrow(system.ranges, system.gaps) else fail Clash.no_values
+  values = search.choose_values(ranges, system.gaps, system.unequals) else fail Clash.no_values
+
+  var numbers = Map<PlaceId, Choice>()
+  for place, variable in system.variables {
+    numbers[place] = Choice { value: values[variable], range: ranges[variable] }
+  }
+
+  numbers
+}
+
+// A constant is an offset from this variable, which can only be 0.
+const zero_variable = 0
+
+type System {
+  variables: Map<PlaceId, Size> = Map(),
+  ranges: List<Range> = [Range { low: 0, high: 0 }],
+  gaps: List<Gap> = [],
+  unequals: List<Unequal> = [],
+}
+
+fn System.variable_for(edit self, layouts: Layouts, places: Places, place: PlaceId?) -> Size {
+  root = places.root(place else return zero_variable)
+  if @variables.get(root) is some(known) { return known }
+
+  :integer(integer) =
+    layouts.shape(places.get(root).type_id) else panic("the parser checked that it's a number")
+  @variables[root] = @ranges.size
+  @ranges.push(Range { low: integer.lowest, high: integer.highest })
+  @ranges.size - 1
+}
+
+// Adds the rule that `left` has this relation to `right + offset`.
+fn System.relate(edit self, left: Size, relation: Relation, right: Size, offset: i128) {
+  at_least = Gap { lower: right, upper: left, least: offset }
+  at_most = Gap { lower: left, upper: right, least: -offset }
+  match relation {
+    :equal => @gaps.extend([at_least, at_most])
+    :unequal => @unequals.push(Unequal { left, right, offset })
+    :at_least => @gaps.push(at_least)
+    :at_most => @gaps.push(at_most)
+    :above => @gaps.push(Gap { ..at_least, least: offset + 1 })
+    :below => @gaps.push(Gap { ..at_most, least: 1 - offset })
+  }
+}

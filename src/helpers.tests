@@ -1,10 +1,11 @@
 import ./description { Description }
+import ./integers { Integer }
 import ./layouts { Layouts }
 import ./parse
 
-// Parses one file, for a machine with 8-byte pointers.
-pub fn describe(text: Str) -> Description {
-  var description = Description { layouts: Layouts.new(:u64) }
+// Parses one file, which is named "in".
+pub fn describe(text: Str, address_type: Integer = :u64) -> Description {
+  var description = Description { layouts: Layouts.new(address_type) }
   parse.add_file(edit description, "in", text)
   description
 }

@@ -55,15 +55,22 @@ pub fn Places.root(self, id: PlaceId) -> PlaceId {
 
 pub fn Places.get(self, id: PlaceId) -> read Place { @all[@root(id)].place }
 
-// Returns the places that exist and aren't inside another, which each need bytes of their own.
+// Returns what a place points to, unless it's null or isn't a pointer.
+pub fn Places.present_target(self, id: PlaceId) -> PlaceId? {
+  target = @root(try @get(id).target)
+  if @get(target).presence is :present { target } else { none }
+}
+
+// Returns the places that exist and aren't inside another, which each need bytes of their own. They
+// come in the order in which they were first mentioned.
 pub fn Places.objects(self) -> List<PlaceId> {
-  var objects = List<PlaceId>()
-  for id: PlaceId, slot in @all {
-    is_outermost = slot.merged_into is none and slot.place.container is none
-    if is_outermost and slot.place.presence is :present { objects.push(id) }
+  var objects = Set<PlaceId>()
+  for id: PlaceId, _ in @all {
+    place = @get(id)
+    if place.presence is :present and place.container is none { objects.add(@root(id)) }
   }
 
-  objects
+  objects.into_list()
 }
 
 fn Places.add(edit self, take place: Place) -> PlaceId {

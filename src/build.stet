@@ -1,0 +1,77 @@
+// Turns facts into bytes.
+import ./description { Description }
+import ./image { Base, Image }
+import ./integers { ByteOrder }
+import ./layouts { Layouts }
+import ./packing { ByteCount, TooLarge }
+import ./places { Clash, PlaceId, Places }
+import ./solve { Solution }
+import ./verify
+
+pub data Fixture {
+  image: Image,
+  solution: Solution,
+  // of every place that exists, in order, with a whole before its parts
+  offsets: Map<PlaceId, Size>,
+}
+
+pub fn build(description: Description, base: Base, order: ByteOrder) -> Fixture
+    fails Clash | TooLarge {
+  claim if succeeds { verify.first_flaw(description, result.image) is none }
+
+  layouts = description.layouts
+  solution = solve.solve(description, List.filled_by(description.facts.size, i => Size(i)))
+  (offsets, size) = assign_offsets(layouts, solution.places)
+  if i128(base) + size - 1 > layouts.address_type.highest { fail TooLarge {} }
+
+  named_offsets = List.filled_by(description.objects.size, i => offsets[solution.places.named(i)])
+  var image = Image { base, order, bytes: List.filled(size, u8(0)), named_offsets }
+  store_values(edit image, layouts, solution, offsets)
+
+  if verify.first_flaw(description, image) is some((position, flaw)) {
+    panic("the image is wrong for the fact on line {description.facts[position].line}: {flaw}")
+  }
+
+  Fixture { image, solution, offsets }
+}
+
+// Returns the offset of each place, and the size of the image.
+fn assign_offsets(layouts: Layouts, places: Places) -> (Map<PlaceId, Size>, ByteCount) {
+  // Each size is a multiple of its alignment, so with the strictest first, none needs padding.
+  objects = places.objects().sorted_by(id => -layouts.extent(places.get(id).type_id).alignment)
+  packed = packing.pack(objects.map(id => layouts.extent(places.get(id).type_id)))
+
+  var offsets = Map<PlaceId, Size>(), pending = List<(PlaceId, Size)>()
+  for i, object in objects {
+    pending.push((object, packed.offsets[i]))
+    while pending.pop() is some((id, offset)) {
+      offsets[id] = offset
+      place = places.get(id)
+      for position in reverse place.parts.keys().sorted() {
+        part_offset = offset + layouts.part(place.type_id, position).offset
+        pending.push((places.root(place.parts[position]), part_offset))
+      }
+    }
+  }
+
+  (offsets, packed.end)
+}
+
+// All other bytes stay zero, so a pointer with no target is null.
+fn store_values(
+  edit image: Image,
+  layouts: Layouts,
+  solution: Solution,
+  offsets: Map<PlaceId, Size>,
+) {
+  for id, offset in offsets {
+    type_id = solution.places.get(id).type_id
+    if solution.places.present_target(id) is some(target) {
+      address = image.address(offsets[target])
+      layouts.address_type.store(edit image.bytes, offset, image.order, address)
+    } else if solution.numbers.get(id) is some(choice) {
+      :integer(integer) = layouts.shape(type_id) else panic("only integers are given values")
+      integer.store(edit image.bytes, offset, image.order, choice.value)
+    }
+  }
+}

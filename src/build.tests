@@ -1,0 +1,45 @@
+import ./helpers { describe }
+
+fn image_of(text: Str) -> Image { build(describe(text), 0x10, :little).image }
+
+const list_layouts = """
+  struct Node \{ count: u32, next: *Node }
+  let head: *Node
+
+  """
+
+test "a list's third node has a count above five, and points back to the first" {
+  image = image_of(list_layouts + "head.next.next.count > 5\nhead.next.next.next == head")
+  words = image.bytes.load_le64s(word => word)
+  expect words == [0x18, 0, 0x28, 0, 0x38, 6, 0x18]
+}
+
+test "pointers and numbers follow the machine's width and byte order" {
+  description = describe(list_layouts + "head.count == 0x01020304\nhead.next == head", :u16)
+  expect build(description, 0xa000, :big).image.bytes == [1, 2, 3, 4, 0xa0, 0, 0, 0, 0xa0, 0]
+}
+
+test "objects are aligned with no padding between them" {
+  image = image_of("let a: u8\nlet b: u64\nlet c: [3]u16\nlet d: i32\nlet e: u8")
+  expect image.named_offsets == [18, 0, 12, 8, 19] and image.bytes.size == 20
+}
+
+test "an object that's placed inside another takes no room" {
+  image = image_of("let row: [3]i16\nlet cell: i16\n&cell == &row[1]\ncell == -2")
+  expect image.named_offsets == [0, 2] and image.bytes == [0, 0, 0xfe, 0xff, 0, 0]
+}
+
+test "a merged object stays where its first name was declared" {
+  image = image_of("let a: u8\nlet b: u8\nlet c: u8\n&c == &a")
+  expect image.named_offsets == [0, 1, 0]
+}
+
+test "an image can reach the last address, but not pass it" {
+  expect build(describe("let a: [8]u8\n&a[7] != null", :u16), 0xfff8, :little).image.bytes.size == 8
+  expect build(describe("let a: [9]u8", :u16), 0xfff8, :little) fails TooLarge {}
+
+  top = build(describe("let p: **u8\nlet q: *u8\np == &q"), 0xffff_ffff_ffff_fff0, :little)
+  expect top.image.bytes.load_le64(0) == 0xffff_ffff_ffff_fff8
+}
+
+test "nothing declared makes an empty image" { expect image_of("").bytes.is_empty() }

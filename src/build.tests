@@ -1,4 +1,6 @@
 import ./helpers { describe }
+import ./integers
+import ./worlds
 
 fn image_of(text: Str) -> Image { build(describe(text), 0x10, :little).image }
 
@@ -43,3 +45,48 @@ test "an image can reach the last address, but not pass it" {
 }
 
 test "nothing declared makes an empty image" { expect image_of("").bytes.is_empty() }
+
+fn offset_in(image: Image, route: worlds.Route) -> Int {
+  var offset: Int = image.named_offsets[route.object]
+  for move in route.moves {
+    offset = match move {
+      :load_pointer => Int(image.bytes.load_le32(offset)) - Int(image.base)
+      :advance(distance) => offset + distance
+    }
+  }
+
+  offset
+}
+
+fn overlap(one: Int, one_size: Int, other: Int, other_size: Int) -> Bool {
+  one < other + other_size and other < one + one_size
+}
+
+// The made-up memory meets the facts. So they don't conflict, and they can't force two objects to
+// overlap unless those overlap there too.
+test "facts that some memory meets are built, aligned, and overlap only where they must" {
+  for seed in 0..400 {
+    var world = worlds.World(seed)
+    facts = List.filled_by(1 + seed % 25, _ => world.true_fact())
+    image = build(describe(worlds.declarations + facts.join("\n"), :u32), 0x10, :little).image
+    offsets = world.routes.map(route => offset_in(image, route))
+    for i, one in world.routes {
+      expect offsets[i] % one.kind.alignment == 0
+      for j, other in world.routes[..i] {
+        if overlap(offsets[i], one.kind.size, offsets[j], other.kind.size) {
+          expect overlap(one.address, one.kind.size, other.address, other.kind.size)
+        }
+      }
+    }
+  }
+}
+
+test "the image has no bytes but its objects'" (counts: [(integers.Integer, u8)]) {
+  var text = "", total = 0
+  for i, (integer, extra) in counts {
+    text.add("let a{i}: [{Int(extra) + 1}]{integer.name}\n")
+    total += integer.size * (Int(extra) + 1)
+  }
+
+  expect image_of(text).bytes.size == total
+}

@@ -20,7 +20,7 @@ pub fn build(description: Description, base: Base, order: ByteOrder) -> Fixture
   claim if succeeds { verify.first_flaw(description, result.image) is none }
 
   layouts = description.layouts
-  solution = solve.solve(description, List.filled_by(description.facts.size, i => Size(i)))
+  solution = solve.solve(description, description.all_facts())
   (offsets, size) = assign_offsets(layouts, solution.places)
   if i128(base) + size - 1 > layouts.address_type.highest { fail TooLarge {} }
 

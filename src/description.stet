@@ -7,6 +7,8 @@ pub data Description {
   facts: List<Fact> = [],
 }
 
+pub fn Description.all_facts(self) -> List<Size> { List.filled_by(@facts.size, i => Size(i)) }
+
 // One line of the input. It has several comparisons if they're chained, as in `1 <= x <= 9`.
 pub data Fact { file: Text, line: Int, text: Text, comparisons: List<Comparison> }
 

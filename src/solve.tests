@@ -10,7 +10,7 @@ const declarations = """
 // Lists each number that the facts mention, as "value in low..high".
 fn numbers_for(facts: Str) -> List<Text> {
   description = describe(declarations + facts)
-  solution = solve(description, List.filled_by(description.facts.size, i => Size(i)))
+  solution = solve(description, description.all_facts())
   solution.numbers.map((_, choice) => "{choice.value} in {choice.range.low}..{choice.range.high}")
 }
 

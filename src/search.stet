@@ -11,12 +11,40 @@ pub data Unequal { left: Size, right: Size, offset: i128 }
 
 // `ranges` have to be narrowed by `gaps` already. Returns none if there's no solution.
 pub fn choose_values(ranges: [Range], gaps: [Gap], unequals: [Unequal]) -> List<i128>? {
+  if is_overcrowded(ranges, unequals) { return none }
+
   var search = Search.new(ranges, gaps, unequals)
   while search.next_violation() is some(unequal) {
     if not search.separate(unequal) { return none }
   }
 
   search.values
+}
+
+// Looks for variables that all have to differ, in a range with fewer values than there are of them.
+// The search would only find that out by trying them in every order. This may miss such a group.
+fn is_overcrowded(ranges: [Range], unequals: [Unequal]) -> Bool {
+  var rivals = List.filled(ranges.size, Set<Size>())
+  for Unequal { left, right, offset } in unequals {
+    if offset != 0 or left == right { continue }
+    rivals[left].add(right)
+    rivals[right].add(left)
+  }
+
+  for first, range in ranges {
+    value_count = range.high - range.low + 1
+    if rivals[first].size < value_count { continue }
+
+    var group = List<Size>()
+    for rival in rivals[first] {
+      is_inside = range.low <= ranges[rival].low and ranges[rival].high <= range.high
+      if is_inside and group.all(member => rivals[rival].has(member)) { group.push(rival) }
+    }
+
+    if group.size >= value_count { return true }
+  }
+
+  false
 }
 
 // Positions in Search.decisions. The gaps of those decisions can't all be kept.
@@ -41,8 +69,9 @@ type Search {
   ceilings: List<Ceiling>,
   links_by_lower: List<List<Link>>,
   links_by_upper: List<List<Link>>,
-  unequals_of: List<List<Unequal>>,
-  unchecked: Worklist,             // has at least one variable of each violated Unequal
+  unequals_of: List<List<Unequal>>,  // each is listed twice, with either variable on the left
+  unchecked: Worklist,  // has a variable of each violated Unequal that isn't in `checking`
+  checking: List<Unequal> = [],  // what's left to check of the last variable taken from there
   pending: Deque<Link> = Deque(),  // links that a change has yet to be passed along
   decisions: List<Decision> = [],
   trail: List<(Size, Ceiling)> = [],  // what the ceilings were before the decisions
@@ -64,9 +93,11 @@ fn Search.new(ranges: [Range], gaps: [Gap], unequals: [Unequal]) -> Search {
   for gap in gaps { search.add_link(Link { gap, decision: none }) }
   for unequal in unequals {
     search.unequals_of[unequal.left].push(unequal)
-    search.unequals_of[unequal.right].push(unequal)
-    search.unchecked.add(unequal.left)
+    turned = Unequal { left: unequal.right, right: unequal.left, offset: -unequal.offset }
+    search.unequals_of[turned.left].push(turned)
   }
+
+  for variable in 0..count { search.unchecked.add(variable) }
 
   search
 }
@@ -76,17 +107,18 @@ fn Search.add_link(edit self, link: Link) {
   @links_by_upper[link.gap.upper].push(link)
 }
 
+// It stays with one variable until that has no violations, and `separate` prefers to move the
+// other. So, as in greedy graph coloring, variables that needn't differ keep sharing a value.
 fn Search.next_violation(edit self) -> Unequal? {
-  while @unchecked.next() is some(variable) {
-    for unequal in @unequals_of[variable] {
-      if @values[unequal.left] == @values[unequal.right] + unequal.offset {
-        @unchecked.add(variable)
-        return unequal
-      }
+  loop {
+    while @checking.last() is some(unequal) {
+      if @values[unequal.left] == @values[unequal.right] + unequal.offset { return unequal }
+      _ = @checking.pop()
     }
-  }
 
-  none
+    variable = try @unchecked.next()
+    @checking.extend(@unequals_of[variable])
+  }
 }
 
 // Decides which side is the greater. Returns false if that shows that there's no solution.

@@ -80,6 +80,16 @@ test "a variable can't differ from itself" {
 test "different values fill a range exactly, and one more doesn't fit" {
   expect solve(List.filled(40, Range { low: 1, high: 40 }), [], all_different(40)) is not none
   expect solve(List.filled(6, Range { low: 1, high: 5 }), [], all_different(6)) is none
+  expect solve(List.filled(41, Range { low: 1, high: 40 }), [], all_different(41)) is none
+}
+
+// Isolating a conflict tries just such cases.
+test "one more does fit if any two may be equal" {
+  all_pairs = all_different(20)
+  for i in 0..all_pairs.size {
+    others = all_pairs[..i] + all_pairs[i + 1..]
+    expect solve(List.filled(20, Range { low: 1, high: 19 }), [], others) is not none
+  }
 }
 
 test "a dead end doesn't retry the decisions that had no part in it" {

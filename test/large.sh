@@ -1,0 +1,39 @@
+#!/bin/sh
+# Runs inputs that are far larger than a fixture, to catch deep recursion and quadratic work.
+set -eu
+
+node='struct Node { key: i64, color: u8, next: *Node, prev: *Node }'
+
+# A sorted, doubly linked list of 10,000 nodes.
+echo "$node" > list
+awk 'BEGIN {
+  for (i = 0; i < 10000; i++) print "let n" i ": Node"
+  for (i = 1; i < 10000; i++) {
+    print "n" i ".prev == &n" i - 1
+    print "n" i ".prev.next == &n" i
+    print "n" i ".prev.key < n" i ".key <= n" i ".prev.key + 10"
+    print "0 != n" i ".color != n" i ".prev.color"
+  }
+}' >> list
+timeout 60 "$PROGRAM" list -o image > map
+[ "$(wc -c < image)" -eq 320000 ]
+
+# One more fact conflicts with just four of those 40,000.
+echo 'n5000.key > n5002.key' > wrong
+code=0
+timeout 60 "$PROGRAM" list wrong 2> err || code=$?
+[ "$code" -eq 1 ]
+[ "$(wc -l < err)" -eq 6 ]
+
+# Rings of 100,000 and 100,001 nodes through one head collapse into a single node.
+echo "$node" > rings
+awk 'BEGIN {
+  print "let head: Node"
+  for (n = 100000; n <= 100001; n++) {
+    printf "&head == head"
+    for (i = 0; i < n; i++) printf ".next"
+    print ""
+  }
+}' >> rings
+timeout 60 "$PROGRAM" rings -o image > map
+[ "$(wc -c < image)" -eq 32 ]

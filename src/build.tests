@@ -90,3 +90,8 @@ test "the image has no bytes but its objects'" (counts: [(integers.Integer, u8)]
 
   expect image_of(text).bytes.size == total
 }
+
+test "a pointer that can't be null also settles its difference from another" {
+  image = image_of("let p: *u8\nlet q: *u8\np != q\nq != null")
+  expect image.bytes.load_le64(0) == 0 and image.bytes.size == 17
+}

@@ -5,6 +5,7 @@
   object or two with the same contents, so it's refused. `&a == &b` and equal pointers merge.
 - **Does taking the address of a union's member require that member?** It's taken to. Any path that
   names a member requires it, even if the two members' bytes could have agreed.
+- **Should a very hard search give up?** The spec gives no limit, so it runs until it has an answer.
 
 ## Rules that must always hold
 1. Every fact that I stated is true of the bytes that I get.
@@ -13,3 +14,21 @@
 4. If my facts need two members of one union, I get a conflict and no image.
 5. I'm told of a conflict only if there is one, and every fact that's shown is needed for it.
 6. A run that ends in a conflict or a mistake leaves my files as they were.
+
+## Other rules
+- An object lies inside another only as a whole field or element of just its type. So a `[2]u8`
+  can't be part of a `[4]u8`, and facts that would need that are a conflict.
+- A path that follows a pointer needs its target to exist, even under `&` or `!=`.
+- A pointer is null unless a fact needs an object there. If two that have to differ would both be
+  null, the left one gets a new object, or the right one if the left has to be null. That isn't
+  always the fewest objects possible.
+- A number starts at the value in its range that's nearest to zero, and moves only to satisfy
+  comparisons with other fields, or a `!=`. The same input always gives the same image.
+- The range in the map includes both ends, and takes no account of `!=`.
+- `x + 1` is exact, and never wraps. A constant has at most 64 bits, and `010` is ten.
+- Objects are placed strictest alignment first, and otherwise in the order of their first mention,
+  with the named ones first.
+- The base is a multiple of 8, and isn't 0. An image that would pass the last address is a mistake
+  in the input, and so is a type or an image of more than 2^48 bytes.
+- A record has at least one field, and an array at least one element.
+- If there are several conflicts, one is shown. A chained comparison counts as one fact.

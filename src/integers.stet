@@ -14,6 +14,13 @@ pub table Integer | size: Alignment | lowest: i128           | highest: i128 {
 
 pub type ByteOrder = little | big
 
+// The number that some bytes stand for. A signed one is in two's complement.
+pub spec fn number_in(bytes: [u8], order: ByteOrder, is_signed: Bool) -> Int {
+  unsigned = if order is :little { little_endian(bytes) } else { big_endian(bytes) }
+  value_count = pow256(bytes.size)
+  if is_signed and 2 * unsigned >= value_count { unsigned - value_count } else { unsigned }
+}
+
 // Writes a value in two's complement.
 pub fn Integer.store(self, edit bytes: [u8], at: Size, order: ByteOrder, value: i128) {
   require @lowest <= value <= @highest, at + @size <= bytes.size
@@ -38,6 +45,12 @@ pub fn Integer.store(self, edit bytes: [u8], at: Size, order: ByteOrder, value: 
 
 pub fn Integer.load(self, bytes: [u8], at: Size, order: ByteOrder) -> i128 {
   require at + @size <= bytes.size
+
+  claim result == number_in(bytes[at..at + @size], order, @lowest < 0)
+
+  proof if @size == 2 { loads_16(bytes, at) }
+  proof if @size == 4 { loads_32(bytes, at) }
+  proof if @size == 8 { loads_64(bytes, at) }
 
   bits: i128 = match (@size, order) {
     (1, _) => bytes[at]

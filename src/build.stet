@@ -3,6 +3,7 @@ import ./description { Description }
 import ./image { Base, Image }
 import ./integers { ByteOrder }
 import ./layouts { Layouts }
+import ./meaning
 import ./packing { ByteCount, TooLarge }
 import ./places { Clash, PlaceId, Places }
 import ./solve { Solution }
@@ -17,7 +18,8 @@ pub data Fixture {
 
 pub fn build(description: Description, base: Base, order: ByteOrder) -> Fixture
     fails Clash | TooLarge {
-  claim if succeeds { verify.first_flaw(description, result.image) is none }
+  claim if succeeds { meaning.is_right(description, result.image) }
+  claim if succeeds { result.image.base == base and result.image.order == order }
 
   layouts = description.layouts
   solution = solve.solve(description, description.all_facts())
@@ -29,7 +31,8 @@ pub fn build(description: Description, base: Base, order: ByteOrder) -> Fixture
   store_values(edit image, layouts, solution, offsets)
 
   if verify.first_flaw(description, image) is some((position, flaw)) {
-    panic("the image is wrong for the fact on line {description.facts[position].line}: {flaw}")
+    culprit = position.map(at => " for the fact on line {description.facts[at].line}") else ""
+    panic("the image is wrong{culprit}: {flaw}")
   }
 
   Fixture { image, solution, offsets }

@@ -21,7 +21,7 @@ type Spelling = named(Text) | pointer(TypeId) | array(TypeId, Int)
 
 pub type Layouts {
   pub readonly address_type: Integer,  // how a pointer is stored
-  shapes: List<Shape> = [],
+  pub readonly shapes: List<Shape> = [],
   ids: Map<Spelling, TypeId> = Map(),
 }
 

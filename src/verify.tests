@@ -9,7 +9,7 @@ const declarations = """
 
 // The image has two nodes, at 0x10 and 0x20. The first points to the second, which points to
 // `last`.
-fn flaw_in(facts: Str, last: u8 = 0x10) -> (Size, Flaw)? {
+fn flaw_in(facts: Str, last: u8 = 0x10) -> (Size?, Flaw)? {
   first: List<u8> = [0x20, 0, 0, 0, 0, 0, 0, 0, 1, 2, 0xff, 0, 0, 0, 0, 0]
   second: List<u8> = [last, 0, 0, 0, 0, 0, 0, 0, 7, 0, 0, 0, 0, 0, 0, 0]
   image = Image { base: 0x10, order: :little, bytes: first + second, named_offsets: [0] }
@@ -43,4 +43,17 @@ test "a pointer that's followed has to be aligned, and its object inside the ima
 
 test "two members of one union are found, even by different paths" {
   expect flaw_in("node.tag.signed < 0\nnode.next.next.tag.unsigned > 0") == (1, :second_member)
+}
+
+test "a pointer that's only compared can't dangle either" {
+  fact = each("node.next.next != null", "node.next.next == node.next.next")
+  expect flaw_in(fact, last: each(0x08, 0x28)) == (0, :outside_image)
+  expect flaw_in(fact, last: 0x14) == (0, :misaligned)
+}
+
+test "a named object is checked even if no fact mentions it" {
+  description = describe("let a: u16\nlet b: u16\na == 0")
+  (offset, flaw) = each((1, Flaw.misaligned), (4, Flaw.outside_image))
+  image = Image { base: 8, order: :little, bytes: [0, 0, 0, 0], named_offsets: [0, offset] }
+  expect first_flaw(description, image) == (none, flaw)
 }

@@ -7,7 +7,9 @@ import ./layouts { Layouts, Shape, TypeId }
 
 // All that's promised of a finished image.
 pub spec fn is_right(description: Description, image: Image) -> Bool {
-  facts_hold(description, image) and all_are_placed(description, image)
+  facts_hold(description, image)
+    and all_are_placed(description, image)
+    and unions_have_one_member(description, image)
 }
 
 pub spec fn facts_hold(description: Description, image: Image) -> Bool {
@@ -20,6 +22,21 @@ pub spec fn facts_hold(description: Description, image: Image) -> Bool {
 pub spec fn all_are_placed(description: Description, image: Image) -> Bool {
   every route: Route {
     if is_used(description, image, route) { is_placed(description, image, route) }
+  }
+}
+
+// Two paths that enter the same union, however they get there, name the same member.
+pub spec fn unions_have_one_member(description: Description, image: Image) -> Bool {
+  every one: Route, other: Route {
+    if is_used(description, image, one)
+        and is_used(description, image, other)
+        and one is :after(first, :enter(first_member))
+        and other is :after(second, :enter(second_member))
+        and is_union_at(description, first)
+        and type_at(description, first) == type_at(description, second)
+        and address_at(description, image, first) == address_at(description, image, second) {
+      first_member == second_member
+    }
   }
 }
 
@@ -136,6 +153,11 @@ pub spec fn type_at(description: Description, route: Route) -> TypeId? {
 
 pub spec fn size_at(description: Description, route: Route) -> Int {
   size_of(description.layouts, type_at(description, route))
+}
+
+pub spec fn is_union_at(description: Description, route: Route) -> Bool {
+  shape_of(description.layouts, type_at(description, route)) is some(:record(record))
+    and record.kind is :union
 }
 
 // Bytes

@@ -3,7 +3,7 @@
 import ./description { Comparison, Description, FieldPath, Number, Pointer }
 import ./image { Image }
 import ./layouts { TypeId }
-import ./meaning { Route, address_at, begins, route_along, route_of, type_at }
+import ./meaning { Route, address_at, begins, is_union_at, route_along, route_of, type_at }
 
 pub type Flaw =
   | untrue
@@ -59,6 +59,27 @@ type Walker {
   claim every route: Route {
     if @seen.has(route) { meaning.is_placed(@description, @image, route) }
   }
+  claim every route: Route {
+    if @seen.has(route) { has_its_member(@description, @image, @union_members, route) }
+  }
+
+// If a route ends at a member of a union, that's the one that was noted for the union.
+spec fn has_its_member(
+  description: Description,
+  image: Image,
+  members: Map<Location, Size>,
+  route: Route,
+) -> Bool {
+  :after(whole, :enter(member)) = route else return true
+  not is_union_at(description, whole)
+    or (location_of(description, image, whole) is some(key) and members.get(key) == member)
+}
+
+spec fn location_of(description: Description, image: Image, route: Route) -> Location? {
+  offset = address_at(description, image, route) - image.base
+  type_id = try type_at(description, route)
+  if 0 <= offset <= 1 << 56 { Location { offset, type_id } } else { none }
+}
 
 spec fn is_at(description: Description, image: Image, stop: Stop) -> Bool {
   image.base + stop.location.offset == address_at(description, image, stop.route)
@@ -233,6 +254,7 @@ fn Walker.enter(edit self, from: Stop, position: Size) -> Stop {
 fn Walker.arrive(edit self, address: i128, type_id: TypeId, route: ProofOnly<Route>) -> Stop {
   proved require address == address_at(@description, @image, route)
   proved require type_id == type_at(@description, route)
+  proved require has_its_member(@description, @image, @union_members, route)
   claim if succeeds {
     result.route == route and is_at(@description, @image, result)
   }

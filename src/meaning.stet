@@ -10,6 +10,8 @@ pub spec fn is_right(description: Description, image: Image) -> Bool {
   facts_hold(description, image)
     and all_are_placed(description, image)
     and unions_have_one_member(description, image)
+    and overlaps_are_forced(description, image)
+    and wastes_no_bytes(description, image)
 }
 
 pub spec fn facts_hold(description: Description, image: Image) -> Bool {
@@ -40,6 +42,39 @@ pub spec fn unions_have_one_member(description: Description, image: Image) -> Bo
   }
 }
 
+// If two objects share a byte, one is wholly inside the other, and the facts put it there.
+pub spec fn overlaps_are_forced(description: Description, image: Image) -> Bool {
+  every one: Route, other: Route {
+    if is_object(description, image, one) and is_object(description, image, other) {
+      distance = address_at(description, image, other) - address_at(description, image, one)
+      one_size = size_at(description, one)
+      other_size = size_at(description, other)
+      if -other_size < distance < one_size {
+        (0 <= distance <= one_size - other_size or one_size - other_size <= distance <= 0)
+          and is_forced(description, one, other, distance)
+      }
+    }
+  }
+}
+
+// Whether two routes end this far apart in every image that meets the facts.
+pub spec fn is_forced(description: Description, one: Route, other: Route, distance: Int) -> Bool {
+  every rival: Image {
+    if facts_hold(description, rival) {
+      address_at(description, rival, other) - address_at(description, rival, one) == distance
+    }
+  }
+}
+
+pub spec fn wastes_no_bytes(description: Description, image: Image) -> Bool {
+  every byte in 0..image.bytes.size {
+    any route: Route {
+      start = address_at(description, image, route) - image.base
+      is_object(description, image, route) and start <= byte < start + size_at(description, route)
+    }
+  }
+}
+
 // Routes
 
 // A way to reach an object or a part of one, from a named object.
@@ -65,6 +100,11 @@ pub spec fn is_used(description: Description, image: Image, route: Route) -> Boo
     or any fact in description.facts {
       any comparison in fact.comparisons { comparison_uses(description, image, comparison, route) }
     }
+}
+
+// An object has a name, or is a pointer's target. Any other route ends at a part of one.
+pub spec fn is_object(description: Description, image: Image, route: Route) -> Bool {
+  is_used(description, image, route) and route is not :after(_, :enter(_))
 }
 
 pub spec fn comparison_uses(
@@ -231,9 +271,14 @@ pub spec fn number_value(description: Description, image: Image, number: Number)
 }
 
 pub spec fn pointer_value(description: Description, image: Image, pointer: Pointer) -> Int {
+  route = pointer_route(pointer) else return 0
+  address_at(description, image, route)
+}
+
+pub spec fn pointer_route(pointer: Pointer) -> Route? {
   match pointer {
-    :null => 0
-    :address_of(path) => address_at(description, image, route_of(path))
-    :stored_in(path) => address_at(description, image, :after(route_of(path), :follow))
+    :null => none
+    :address_of(path) => route_of(path)
+    :stored_in(path) => Route.after(route_of(path), :follow)
   }
 }

@@ -1,27 +1,53 @@
 // Checks facts against finished bytes, by walking them as the code under test would. It takes
 // nothing from the solver but the offsets of the named objects.
+import ./census { Census, Object, ends_in, lists }
 import ./description { Comparison, Description, FieldPath, Number, Pointer }
 import ./image { Image }
 import ./layouts { TypeId }
 import ./meaning { Route, address_at, begins, is_union_at, route_along, route_of, type_at }
+import ./spans { Fault }
+import ./ties { Holder }
 
 pub type Flaw =
   | untrue
   | outside_image  // an object isn't wholly in the image, or a path follows null
   | misaligned
   | second_member  // a path enters a union by a different member than an earlier one did
+  | sharing(Fault)
 
 // Returns how the image is wrong, and the position of the first fact that shows it, if one does.
 pub fn first_flaw(description: Description, image: Image) -> (Size?, Flaw)? {
   claim if result is none { meaning.is_right(description, image) }
 
-  var walker = Walker { description, image }
+  objects = walk(description, image) catch Finding { fact, flaw } { return (fact, flaw) }
+  (none, :sharing(try objects.first_fault()))
+}
+
+type Finding { fact: Size?, flaw: Flaw }
+
+// Checks each name and each fact, and returns the objects that they lead to.
+fn walk(description: Description, image: Image) -> Census {
+  claim if succeeds {
+    meaning.facts_hold(description, image)
+      and meaning.all_are_placed(description, image)
+      and meaning.unions_have_one_member(description, image)
+  }
+
+  claim if succeeds {
+    identical(result.description, description)
+      and identical(result.image, image)
+      and every route: Route {
+        lists(result.objects, route) == meaning.is_object(description, image, route)
+      }
+  }
+
+  var walker = Walker { description, image, census: Census.new(description, image) }
   for object in 0..description.objects.size {
     invariant every route: Route {
       walker.seen.has(route) == (route is :named(i) and 0 <= i < object)
     }
 
-    _ = walker.start_at(object) catch flaw { return (none, flaw) }
+    _ = walker.start_at(object) catch flaw { fail Finding { fact: none, flaw } }
   }
 
   for position, fact in description.facts {
@@ -39,20 +65,21 @@ pub fn first_flaw(description: Description, image: Image) -> (Size?, Flaw)? {
       every comparison in done.comparisons { meaning.holds(description, image, comparison) }
     }
 
-    walker.check_all(fact.comparisons) catch flaw { return (position, flaw) }
+    walker.check_all(fact.comparisons) catch flaw { fail Finding { fact: position, flaw } }
   }
 
-  none
+  walker.census
 }
 
 type Location { offset: Size, type_id: TypeId }
 
-// How far a walk has come.
-type Stop { location: Location, route: ProofOnly<Route> }
+// How far a walk has come. `object` is the one that it's in, by its number in the census.
+type Stop { location: Location, object: Size, route: ProofOnly<Route> }
 
 type Walker {
   description: read Description,
   image: read Image,
+  census: Census,
   union_members: Map<Location, Size> = Map(),
   seen: ProofOnly<SpecSet<Route>> = proof_only(SpecSet<Route>()),
 }
@@ -61,6 +88,13 @@ type Walker {
   }
   claim every route: Route {
     if @seen.has(route) { has_its_member(@description, @image, @union_members, route) }
+  }
+  claim identical(@census.description, @description), identical(@census.image, @image)
+  claim every route: Route {
+    lists(@census.objects, route) == match route {
+      :named(object) => 0 <= object < @description.objects.size
+      :after(_, step) => step is :follow and @seen.has(route)
+    }
   }
 
 // If a route ends at a member of a union, that's the one that was noted for the union.
@@ -81,12 +115,18 @@ spec fn location_of(description: Description, image: Image, route: Route) -> Loc
   if 0 <= offset <= 1 << 56 { Location { offset, type_id } } else { none }
 }
 
-spec fn is_at(description: Description, image: Image, stop: Stop) -> Bool {
-  image.base + stop.location.offset == address_at(description, image, stop.route)
-    and stop.location.type_id == type_at(description, stop.route)
+spec fn Walker.has_reached(self, stop: Stop) -> Bool {
+  @image.base + stop.location.offset == address_at(@description, @image, stop.route)
+    and stop.location.type_id == type_at(@description, stop.route)
+    and ends_in(@census.objects, stop.object, stop.route)
+}
+
+spec fn is_stated(description: Description, comparison: Comparison) -> Bool {
+  any fact in description.facts { fact.comparisons.has(comparison) }
 }
 
 fn Walker.check_all(edit self, comparisons: [Comparison]) {
+  proved require every comparison in comparisons { is_stated(@description, comparison) }
   claim if succeeds {
     every comparison in comparisons { meaning.holds(@description, @image, comparison) }
   }
@@ -114,6 +154,7 @@ fn Walker.check_all(edit self, comparisons: [Comparison]) {
 }
 
 fn Walker.evaluate(edit self, comparison: Comparison) -> Bool {
+  proved require is_stated(@description, comparison)
   claim if succeeds { result == meaning.holds(@description, @image, comparison) }
   claim if succeeds {
     every route: Route {
@@ -125,10 +166,21 @@ fn Walker.evaluate(edit self, comparison: Comparison) -> Bool {
 
   match comparison {
     :numbers(left, relation, right) => relation.holds(@number(left), @number(right))
-    :same(left, right) => @address(left) == @address(right)
-    :different(left, right) => @address(left) != @address(right)
+    :different(left, right) => offset_of(@pointee(left)) != offset_of(@pointee(right))
+    :same(left, right) => {
+      first = @pointee(left)
+      second = @pointee(right)
+      if offset_of(first) != offset_of(second) { return false }
+      if first is some(one) and second is some(other) {
+        @census.equate(one.object, other.object, proof_only((one.route, other.route)))
+      }
+
+      true
+    }
   }
 }
+
+fn offset_of(pointee: Stop?) -> Size? { pointee?.location.offset }
 
 fn Walker.number(edit self, number: Number) -> i128 {
   claim if succeeds {
@@ -148,9 +200,15 @@ fn Walker.number(edit self, number: Number) -> i128 {
   integer.load(@image.bytes, offset, @image.order) + number.constant
 }
 
-fn Walker.address(edit self, pointer: Pointer) -> i128 {
+// Returns none if the pointer is null.
+fn Walker.pointee(edit self, pointer: Pointer) -> Stop? {
+  claim (old @census.objects).is_prefix_of(@census.objects)
   claim if succeeds {
-    result == meaning.pointer_value(@description, @image, pointer)
+    if result is some(stop) {
+      stop.route == meaning.pointer_route(pointer) and @has_reached(stop)
+    } else {
+      meaning.pointer_value(@description, @image, pointer) == 0
+    }
   }
 
   claim if succeeds {
@@ -160,22 +218,19 @@ fn Walker.address(edit self, pointer: Pointer) -> i128 {
     }
   }
 
-  stop = match pointer {
-    :null => return 0
+  match pointer {
+    :null => none
     :address_of(path) => @locate(path)
     :stored_in(path) => {
       holder = @locate(path)
-      @follow(holder) else return 0
+      @follow(holder)
     }
   }
-
-  @image.address(stop.location.offset)
 }
 
 fn Walker.locate(edit self, path: FieldPath) -> Stop {
-  claim if succeeds {
-    result.route == route_of(path) and is_at(@description, @image, result)
-  }
+  claim (old @census.objects).is_prefix_of(@census.objects)
+  claim if succeeds { result.route == route_of(path) and @has_reached(result) }
 
   claim if succeeds {
     every route: Route {
@@ -186,7 +241,8 @@ fn Walker.locate(edit self, path: FieldPath) -> Stop {
   var stop = @start_at(path.object)
   for done, step in path.steps {
     invariant stop.route == route_along(path.object, path.steps[..done])
-    invariant is_at(@description, @image, stop)
+    invariant @has_reached(stop)
+    invariant (old @census.objects).is_prefix_of(@census.objects)
     invariant every route: Route {
       @seen.has(route) == ((old @seen).has(route) or begins(route, stop.route))
     }
@@ -201,25 +257,24 @@ fn Walker.locate(edit self, path: FieldPath) -> Stop {
 }
 
 fn Walker.start_at(edit self, object: Size) -> Stop {
-  claim if succeeds {
-    result.route == :named(object) and is_at(@description, @image, result)
-  }
+  claim if succeeds { result.route == :named(object) and @has_reached(result) }
 
   claim if succeeds { @seen == (old @seen).with_key(result.route) }
 
   address = @image.address(@image.named_offsets[object])
-  @arrive(address, @description.objects.value_at(object), proof_only(:named(object)))
+  location = @location_at(address, @description.objects.value_at(object))
+  @seen = proof_only(@seen.with_key(:named(object)))
+  Stop { location, object, route: proof_only(:named(object)) }
 }
 
 // Returns none if the pointer is null.
 fn Walker.follow(edit self, from: Stop) -> Stop? {
-  proved require is_at(@description, @image, from)
+  proved require @has_reached(from)
   spec route = Route.after(from.route, :follow)
+  claim (old @census.objects).is_prefix_of(@census.objects)
   claim if succeeds {
     if result is some(stop) {
-      stop.route == route
-        and is_at(@description, @image, stop)
-        and @seen == (old @seen).with_key(route)
+      stop.route == route and @has_reached(stop) and @seen == (old @seen).with_key(route)
     } else {
       address_at(@description, @image, route) == 0 and @seen == old @seen
     }
@@ -230,15 +285,21 @@ fn Walker.follow(edit self, from: Stop) -> Stop? {
     layouts.shape(from.location.type_id) else panic("the parser checked that it's a pointer")
   address = layouts.address_type.load(@image.bytes, from.location.offset, @image.order)
   if address == 0 { return none }
-  @arrive(address, target, proof_only(route))
+
+  location = @location_at(address, target)
+  object = @census.add_target(
+    Holder { object: from.object, offset: from.location.offset },
+    Object { offset: location.offset, size: layouts.extent(target).size, route: proof_only(route) },
+  )
+
+  @seen = proof_only(@seen.with_key(route))
+  Stop { location, object, route: proof_only(route) }
 }
 
 fn Walker.enter(edit self, from: Stop, position: Size) -> Stop {
-  proved require is_at(@description, @image, from)
+  proved require @has_reached(from)
   spec route = Route.after(from.route, :enter(position))
-  claim if succeeds {
-    result.route == route and is_at(@description, @image, result)
-  }
+  claim if succeeds { result.route == route and @has_reached(result) }
 
   claim if succeeds { @seen == (old @seen).with_key(route) }
 
@@ -248,23 +309,15 @@ fn Walker.enter(edit self, from: Stop, position: Size) -> Stop {
   }
 
   part = @description.layouts.part(whole.type_id, position)
-  @arrive(@image.address(whole.offset) + part.offset, part.type_id, proof_only(route))
+  location = @location_at(@image.address(whole.offset) + part.offset, part.type_id)
+  @seen = proof_only(@seen.with_key(route))
+  Stop { location, object: from.object, route: proof_only(route) }
 }
 
-fn Walker.arrive(edit self, address: i128, type_id: TypeId, route: ProofOnly<Route>) -> Stop {
-  proved require address == address_at(@description, @image, route)
-  proved require type_id == type_at(@description, route)
-  proved require has_its_member(@description, @image, @union_members, route)
-  claim if succeeds {
-    result.route == route and is_at(@description, @image, result)
-  }
-
-  claim if succeeds { @seen == (old @seen).with_key(route) }
-
+fn Walker.location_at(self, address: i128, type_id: TypeId) -> Location {
   extent = @description.layouts.extent(type_id)
   offset = address - @image.base
   if not 0 <= offset <= @image.bytes.size - extent.size { fail Flaw.outside_image }
   if address % extent.alignment != 0 { fail Flaw.misaligned }
-  @seen = proof_only(@seen.with_key(route))
-  Stop { location: Location { offset: Size(offset), type_id }, route }
+  Location { offset: Size(offset), type_id }
 }

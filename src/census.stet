@@ -1,0 +1,183 @@
+// Lists the objects that a walk of an image comes to, and checks that they overlap only where the
+// facts force them to, and leave no byte unused.
+import ./description { Description }
+import ./image { Image }
+import ./meaning { Route, address_at, facts_hold, is_forced, is_object, size_at }
+import ./spans { Fault, Span }
+import ./ties { Holder, Links, Shifts }
+
+pub data Object { offset: Size, size: Size, route: ProofOnly<Route> }
+
+// The named objects come first, in their order. Each time that a pointer is followed, its target is
+// listed again, since whether it has to be one of the others is just what's being checked.
+pub type Census {
+  pub readonly description: read Description,
+  pub readonly image: read Image,
+  pub readonly objects: List<Object>,
+  links: Links,
+}
+  claim @description.objects.size <= @objects.size, @objects.size == @links.holders.size
+  claim every i in 0..@description.objects.size { @objects[i].route == :named(i) }
+  claim every object in @objects { is_accurate(@description, @image, object) }
+  claim every i, holder in @links.holders {
+    if holder is some(pointer) {
+      @objects[i].route is :after(source, :follow)
+        and ends_in(@objects, pointer.object, source)
+        and address_at(@description, @image, source) == @image.base + pointer.offset
+    }
+  }
+  claim every pair in @links.equated {
+    @objects.get(pair.0) is some(one)
+      and @objects.get(pair.1) is some(other)
+      and is_forced(@description, one.route, other.route, other.offset - one.offset)
+  }
+
+pub spec fn is_accurate(description: Description, image: Image, object: Object) -> Bool {
+  address_at(description, image, object.route) == image.base + object.offset
+    and size_at(description, object.route) == object.size
+}
+
+// Whether a route ends at this object, or at a part of it.
+pub spec fn ends_in(objects: [Object], object: Int, route: Route) -> Bool {
+  objects.get(object) is some(found) and found.route == object_of(route)
+}
+
+pub spec fn object_of(route: Route) -> Route {
+  if route is :after(whole, :enter(_)) { object_of(whole) } else { route }
+}
+
+pub spec fn lists(objects: [Object], route: Route) -> Bool {
+  any object in objects { object.route == route }
+}
+
+pub fn Census.new(description: Description, image: Image) -> Census {
+  claim identical(result.description, description), identical(result.image, image)
+  claim result.objects.size == description.objects.size
+
+  objects = List.filled_by(description.objects.size, i => named_object(description, image, i))
+  Census { description, image, objects, links: Links { holders: List.filled(objects.size, none) } }
+}
+
+fn named_object(description: Description, image: Image, object: Size) -> Object {
+  size = description.layouts.extent(description.objects.value_at(object)).size
+  Object { offset: image.named_offsets[object], size, route: proof_only(:named(object)) }
+}
+
+// Returns the target's number.
+pub fn Census.add_target(edit self, holder: Holder, take target: Object) -> Size {
+  proved require is_accurate(@description, @image, target)
+  proved require target.route is :after(source, :follow)
+    and ends_in(@objects, holder.object, source)
+    and address_at(@description, @image, source) == @image.base + holder.offset
+  claim identical(@objects, old @objects + [target]), result == old @objects.size
+
+  @objects.push(target)
+  @links.holders.push(holder)
+  @objects.size - 1
+}
+
+// Notes that a fact equates the ends of two routes, which are in these objects.
+pub fn Census.equate(edit self, one: Size, other: Size, routes: ProofOnly<(Route, Route)>) {
+  proved require ends_in(@objects, one, routes.0), ends_in(@objects, other, routes.1)
+  proved require is_forced(@description, routes.0, routes.1, 0)
+  proved require address_at(@description, @image, routes.0)
+    == address_at(@description, @image, routes.1)
+
+  prove every rival: Image {
+    shift(@description, @image, rival, routes.0)
+        == shift(@description, @image, rival, object_of(routes.0))
+      and shift(@description, @image, rival, routes.1)
+        == shift(@description, @image, rival, object_of(routes.1))
+  } by {
+    part_moves_with_object(@description, @image, rival, routes.0)
+    part_moves_with_object(@description, @image, rival, routes.1)
+  }
+
+  @links.equated.push((one, other))
+}
+
+pub fn Census.first_fault(self) -> Fault? {
+  proved require every route: Route {
+    lists(@objects, route) == is_object(@description, @image, route)
+  }
+
+  claim if result is none {
+    meaning.overlaps_are_forced(@description, @image)
+      and meaning.wastes_no_bytes(@description, @image)
+  }
+
+  groups = ties.groups(@links)
+  all = List.filled_by(@objects.size, i => {
+    Span { start: @objects[i].offset, end: @objects[i].offset + @objects[i].size, group: groups[i] }
+  })
+
+  prove every i in 0..@objects.size {
+    every j in 0..@objects.size {
+      if groups[i] == groups[j] {
+        is_forced(
+          @description,
+          @objects[i].route,
+          @objects[j].route,
+          @objects[j].offset - @objects[i].offset,
+        )
+      }
+    }
+  } by {
+    tied_objects_are_forced(self, i, j)
+  }
+
+  spans.first_fault(all, @image.bytes.size)
+}
+
+// How much further on a route ends in `rival` than in `image`.
+spec fn shift(description: Description, image: Image, rival: Image, route: Route) -> Int {
+  address_at(description, rival, route) - address_at(description, image, route)
+}
+
+proof fn part_moves_with_object(
+  description: Description,
+  image: Image,
+  rival: Image,
+  route: Route,
+) {
+  claim shift(description, image, rival, route)
+    == shift(description, image, rival, object_of(route))
+}
+
+spec fn shifts_in(census: Census, rival: Image) -> Shifts {
+  Shifts {
+    of: census.objects.map(object => shift(census.description, census.image, rival, object.route)),
+  }
+}
+
+proof fn rival_obeys_links(census: Census, rival: Image) {
+  require facts_hold(census.description, rival)
+  claim ties.obeys(census.links, shifts_in(census, rival))
+
+  prove every object in census.objects {
+    if object.route is :after(source, :follow) {
+      shift(census.description, census.image, rival, source)
+        == shift(census.description, census.image, rival, object_of(source))
+    }
+  } by {
+    if object.route is :after(source, :follow) {
+      part_moves_with_object(census.description, census.image, rival, source)
+    }
+  }
+}
+
+proof fn tied_objects_are_forced(census: Census, i: Int, j: Int) {
+  require 0 <= i < census.objects.size, 0 <= j < census.objects.size
+
+  spec one = census.objects[i]
+  spec other = census.objects[j]
+  claim if ties.are_tied(census.links, i, j) {
+    is_forced(census.description, one.route, other.route, other.offset - one.offset)
+  }
+
+  prove every rival: Image {
+    if facts_hold(census.description, rival) { ties.obeys(census.links, shifts_in(census, rival)) }
+  } by {
+    rival_obeys_links(census, rival)
+  }
+}

@@ -7,11 +7,22 @@ import ./description { Description }
 import ./image { Base }
 import ./integers { ByteOrder, Integer }
 import ./layouts { Layouts }
+import ./meaning
 import ./memory_map
 import ./packing { TooLarge }
 import ./parse
 import ./places { Clash }
 import ./tokens
+
+// The bytes that are saved are an image that's right for the facts that were read.
+claim before save_image(_, bytes) {
+  last read_description returned description
+    and last build.build returned fixture
+    and meaning.is_right(description, fixture.image)
+    and bytes == fixture.image.bytes
+}
+
+claim never uses files except [files.read, save_image]
 
 // Builds a memory image in which all the facts in the files hold, and prints its map.
 data Options {
@@ -65,10 +76,26 @@ fn read_input(file: cli.FileOrDash, out: cli.File?) -> List<u8> {
   io.reader_or_stdin(file.path()).read_all()
 }
 
+// A proof can't see what's passed to `add`, so this should stay too simple to be wrong.
+fn save_image(out: cli.File, bytes: [u8]) { io.save_or_print(out.path(), add => add(bytes)) }
+
 fn run(options: Options) {
   // The image's file is touched only after an image has been built, and so checked.
   claim before io.save_or_print(_, _) { build.build returned _ }
   claim never uses files except [files.read, io.save_or_print]
+
+  // A conflict or a mistake changes no file, and success means that the image was saved.
+  claim if fails Failure.conflict(_) or fails Failure.bad_input(_) { save_image never called }
+  claim if succeeds and options.out is some(out) { save_image(out) returned _ }
+
+  // The image is for the base and the byte order that were asked for, and is the one that's mapped.
+  claim every build.build returned fixture {
+    fixture.image.base == parse_base(options.base) and fixture.image.order == options.endian
+  }
+
+  claim before memory_map.render(_, mapped) {
+    last build.build returned fixture and identical(mapped, fixture)
+  }
 
   base = parse_base(options.base)
     else fail Failure.bad_input("--base must be a multiple of 8, and not 0")
@@ -83,9 +110,7 @@ fn run(options: Options) {
 
   map = memory_map.render(description, fixture)
   if options.out is some(out) {
-    io.save_or_print(out.path(), add => add(fixture.image.bytes)) catch e {
-      fail Failure.write_failed("{e}")
-    }
+    save_image(out, fixture.image.bytes) catch e { fail Failure.write_failed("{e}") }
   }
 
   io.with_stdout(add => add(map)) catch e {

@@ -1,3 +1,6 @@
+import ./helpers { describe_plan }
+import ./plans
+
 // Defines a record whose fields are named by their positions.
 fn Layouts.add_record(edit self, name: Str, kind: RecordKind, members: [TypeId]) -> TypeId {
   var named = Map<Text, TypeId>()
@@ -54,5 +57,23 @@ test "each field is aligned and inside its record" (kind: RecordKind, fields: [(
     offset = layouts.part(record, position).offset
     expect offset % integer.size == 0 and whole.alignment % integer.size == 0
     expect offset + integer.size * (Int(extra) + 1) <= whole.size
+  }
+}
+
+test "drawn types are laid out as a plain version lays them out" {
+  for seed in 0..400 {
+    plan = plans.drawn(seed)
+    layouts = describe_plan(plan).layouts
+    expect layouts.shapes.size >= plan.kinds.size - 3  // Its three integers may go unused.
+    for id: TypeId, _ in layouts.shapes {
+      kind = plan.kinds[layouts.name(id)]
+      expect layouts.extent(id) == Extent { size: kind.size, alignment: kind.alignment }
+      expect layouts.is_union(id) == (kind.form is :union(_))
+      for position, expected in kind.parts() {
+        Part { type_id, offset } = layouts.part(id, position)
+        step = layouts.part_name(id, position)
+        expect plans.Part { step, type_name: layouts.name(type_id), offset } == expected
+      }
+    }
   }
 }

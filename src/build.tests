@@ -1,5 +1,7 @@
-import ./helpers { describe }
+import ./dumps { Dump }
+import ./helpers { describe, describe_plan }
 import ./integers
+import ./plans
 import ./worlds
 
 fn image_of(text: Str) -> Image { build(describe(text), 0x10, :little).image }
@@ -46,35 +48,37 @@ test "an image can reach the last address, but not pass it" {
 
 test "nothing declared makes an empty image" { expect image_of("").bytes.is_empty() }
 
-fn offset_in(image: Image, route: worlds.Route) -> Int {
-  var offset: Int = image.named_offsets[route.object]
-  for move in route.moves {
-    offset = match move {
-      :load_pointer => Int(image.bytes.load_le32(offset)) - Int(image.base)
-      :advance(distance) => offset + distance
-    }
-  }
-
-  offset
-}
-
 fn overlap(one: Int, one_size: Int, other: Int, other_size: Int) -> Bool {
   one < other + other_size and other < one + one_size
 }
 
 // The made-up memory meets the facts. So they don't conflict, and they can't force two objects to
-// overlap unless those overlap there too.
+// overlap unless those overlap there too, in the same way.
 test "facts that some memory meets are built, aligned, and overlap only where they must" {
-  for seed in 0..400 {
-    var world = worlds.World(seed)
+  for seed in 0..1200 {
+    plan = plans.for_seed(seed)
+    var world = worlds.World(plan, seed)
     facts = List.filled_by(1 + seed % 25, _ => world.true_fact())
-    image = build(describe(worlds.declarations + facts.join("\n"), :u32), 0x10, :little).image
-    offsets = world.routes.map(route => offset_in(image, route))
-    for i, one in world.routes {
-      expect offsets[i] % one.kind.alignment == 0
-      for j, other in world.routes[..i] {
-        if overlap(offsets[i], one.kind.size, offsets[j], other.kind.size) {
-          expect overlap(one.address, one.kind.size, other.address, other.kind.size)
+    order: ByteOrder = if seed % 2 == 0 { :little } else { :big }
+    image = build(describe_plan(plan, worlds.texts(facts)), 0x10, order).image
+    dump = Dump {
+      plan,
+      base: 0x10,
+      is_big_endian: order is :big,
+      bytes: image.bytes,
+      named_offsets: image.named_offsets.map(offset => Int(offset)),
+    }
+
+    for fact in facts { expect dump.meets(fact) }
+
+    routes = worlds.routes_in(facts)
+    offsets = routes.map(route => dump.offset_of(route))
+    sizes = routes.map(route => plan.kinds[route.type_name].size)
+    for i, one in routes {
+      expect offsets[i] % plan.kinds[one.type_name].alignment == 0
+      for j, other in routes[..i] {
+        if overlap(offsets[i], sizes[i], offsets[j], sizes[j]) {
+          expect offsets[i] - offsets[j] == one.address - other.address
         }
       }
     }

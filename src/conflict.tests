@@ -1,10 +1,11 @@
 import ./build
-import ./helpers { describe }
+import ./helpers { describe_plan }
+import ./plans { Plan }
 import ./worlds
 
 // The facts start on line 8.
 fn report_for(facts: [Text]) -> Text {
-  description = describe(worlds.declarations + facts.join("\n"))
+  description = describe_plan(plans.by_hand(), facts)
   isolate(description).report(description)
 }
 
@@ -39,31 +40,30 @@ test "one fact can be a conflict by itself" {
   expect report_for(["count == 1", fact]) == "conflict: {reason}\n  in:9: {fact}"
 }
 
-fn can_build(facts: [Text]) -> Bool {
-  _ = build.build(describe(worlds.declarations + facts.join("\n")), 8, :little) catch Clash(_) {
-    return false
-  }
-
+fn can_build(plan: Plan, facts: [Text]) -> Bool {
+  _ = build.build(describe_plan(plan, facts), 8, :little) catch Clash(_) { return false }
   true
 }
 
 // Each build that succeeds has been checked against its bytes.
 test "facts from two memories are built, or shown with none to spare" {
+  first_seed = each(0, 400, 800)
   var conflict_count = 0
-  for seed in 0..400 {
-    var one = worlds.World(2 * seed), other = worlds.World(2 * seed + 1)
-    facts = List.filled_by(2 + seed % 40, i => if i % 2 == 0 {
+  for seed in first_seed..first_seed + 400 {
+    plan = plans.for_seed(seed)
+    var one = worlds.World(plan, 2 * seed), other = worlds.World(plan, 2 * seed + 1)
+    facts = worlds.texts(List.filled_by(2 + seed % 40, i => if i % 2 == 0 {
       one.true_fact()
     } else {
       other.true_fact()
-    })
+    }))
 
-    if can_build(facts) { continue }
+    if can_build(plan, facts) { continue }
 
     conflict_count += 1
-    shown = isolate(describe(worlds.declarations + facts.join("\n"))).facts.map(i => facts[i])
-    expect not can_build(shown)
-    for i in 0..shown.size { expect can_build(shown[..i] + shown[i + 1..]) }
+    shown = isolate(describe_plan(plan, facts)).facts.map(i => facts[i])
+    expect not can_build(plan, shown)
+    for i in 0..shown.size { expect can_build(plan, shown[..i] + shown[i + 1..]) }
   }
 
   expect 100 < conflict_count < 350

@@ -35,6 +35,54 @@ const integers: List<(Text, Int, i128, i128)> = [
   ("i64", 8, -9_223_372_036_854_775_808, 9_223_372_036_854_775_807),
 ]
 
+// These sizes and offsets were worked out by hand.
+pub fn by_hand() -> Plan {
+  var plan = Plan {
+    pointer_size: 4,
+    declarations: """
+      struct Link \{ next: *Link, back: **Link }
+      union Slot \{ level: i16, link: Link, spare: Link }
+      struct Task \{ id: u8, links: [2]Link, slot: Slot, parent: *Task, counter: *u8 }
+      let a: Task
+      let b: Task
+      let link: Link
+      let count: u8
+
+      """,
+    names: [("a", "Task"), ("b", "Task"), ("link", "Link"), ("count", "u8")],
+    stock: ["Task", "Task", "Task", "Link", "Link", "u8"],
+  }
+
+  link = parts_of([(".next", "*Link", 0), (".back", "**Link", 4)])
+  links = parts_of([("[0]", "Link", 0), ("[1]", "Link", 8)])
+  slot = parts_of([(".level", "i16", 0), (".link", "Link", 0), (".spare", "Link", 0)])
+  task = parts_of([
+    (".id", "u8", 0),
+    (".links", "[2]Link", 4),
+    (".slot", "Slot", 20),
+    (".parent", "*Task", 28),
+    (".counter", "*u8", 32),
+  ])
+
+  plan.kinds["u8"] = Kind { size: 1, alignment: 1, form: :number(0, 255) }
+  plan.kinds["i16"] = Kind { size: 2, alignment: 2, form: :number(-32_768, 32_767) }
+  plan.kinds["Link"] = Kind { size: 8, alignment: 4, form: :whole(link) }
+  plan.kinds["[2]Link"] = Kind { size: 16, alignment: 4, form: :whole(links) }
+  plan.kinds["Slot"] = Kind { size: 8, alignment: 4, form: :union(slot) }
+  plan.kinds["Task"] = Kind { size: 36, alignment: 4, form: :whole(task) }
+  for target in ["u8", "Link", "*Link", "Task"] { _ = plan.add_pointer(target) }
+  plan
+}
+
+fn parts_of(rows: [(Str, Str, Int)]) -> List<Part> {
+  rows.map(((step, type_name, offset)) => Part { step, type_name, offset })
+}
+
+// Returns the plan that was made by hand for the first 400 seeds, and a drawn one for any other.
+pub fn for_seed(seed: Int) -> Plan {
+  if seed < 400 { by_hand() } else { drawn(seed) }
+}
+
 const max_size = 120  // This keeps a made-up memory small enough for paths to meet in it.
 
 // Draws up to four records, and some named objects.

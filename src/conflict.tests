@@ -1,7 +1,8 @@
 import ./build
 import ./helpers { describe_plan }
+import ./judge
 import ./plans { Plan }
-import ./worlds
+import ./worlds { Statement, World }
 
 // The facts start on line 8.
 fn report_for(facts: [Text]) -> Text {
@@ -40,31 +41,76 @@ test "one fact can be a conflict by itself" {
   expect report_for(["count == 1", fact]) == "conflict: {reason}\n  in:9: {fact}"
 }
 
-fn can_build(plan: Plan, facts: [Text]) -> Bool {
-  _ = build.build(describe_plan(plan, facts), 8, :little) catch Clash(_) { return false }
+fn can_build(plan: Plan, facts: [Statement]) -> Bool {
+  description = describe_plan(plan, worlds.texts(facts))
+  _ = build.build(description, 8, :little) catch Clash(_) { return false }
   true
 }
 
-// Each build that succeeds has been checked against its bytes.
+// Returns the facts' conflict, if they have one, after comparing it with the judge's verdicts.
+fn judged_conflict(plan: Plan, facts: [Statement]) -> Conflict? {
+  is_possible = judge.verdict(plan, facts) is :possible
+  expect can_build(plan, facts) == is_possible
+  if is_possible { return none }
+
+  conflict = isolate(describe_plan(plan, worlds.texts(facts)))
+  shown = conflict.facts.map(i => facts[i])
+  expect not can_build(plan, shown)
+  expect judge.verdict(plan, shown)
+    == if conflict.clash is :no_values { :no_such_numbers } else { :no_such_objects }
+  for i in 0..shown.size {
+    rest = shown[..i] + shown[i + 1..]
+    expect judge.verdict(plan, rest) is :possible and can_build(plan, rest)
+  }
+
+  conflict
+}
+
 test "facts from two memories are built, or shown with none to spare" {
   first_seed = each(0, 400, 800)
   var conflict_count = 0
   for seed in first_seed..first_seed + 400 {
     plan = plans.for_seed(seed)
-    var one = worlds.World(plan, 2 * seed), other = worlds.World(plan, 2 * seed + 1)
-    facts = worlds.texts(List.filled_by(2 + seed % 40, i => if i % 2 == 0 {
+    var one = World(plan, 2 * seed), other = World(plan, 2 * seed + 1)
+    facts = List.filled_by(2 + seed % 40, i => if i % 2 == 0 {
       one.true_fact()
     } else {
       other.true_fact()
-    }))
+    })
 
-    if can_build(plan, facts) { continue }
-
-    conflict_count += 1
-    shown = isolate(describe_plan(plan, facts)).facts.map(i => facts[i])
-    expect not can_build(plan, shown)
-    for i in 0..shown.size { expect can_build(plan, shown[..i] + shown[i + 1..]) }
+    if judged_conflict(plan, facts) is not none { conflict_count += 1 }
   }
 
   expect 100 < conflict_count < 350
+}
+
+table opposite(symbol: Str) -> Str {
+  "==" => "!="
+  "!=" => "=="
+  "<"  => ">="
+  ">=" => "<"
+  ">"  => "<="
+  else => ">"
+}
+
+// Two memories mostly disagree at once, about a union. This takes longer arguments.
+test "one false fact among true ones is built, or shown with none to spare" {
+  var conflicts = List<Conflict>()
+  for seed in 0..1200 {
+    plan = plans.for_seed(seed)
+    var world = World(plan, seed)
+    var facts = List.filled_by(10 + seed % 40, _ => world.true_fact())
+    edit changed = facts[seed % facts.size]
+    changed.symbol = opposite(changed.symbol)
+    if judged_conflict(plan, facts) is some(conflict) { conflicts.push(conflict) }
+  }
+
+  // The draws reach each kind of conflict, and some need several facts.
+  expect 600 < conflicts.size < 1100 and conflicts.count(found => found.facts.size >= 3) > 50
+  clashes = conflicts.map(found => found.clash)
+  expect clashes.has(:no_values)
+    and clashes.has(:null_and_object)
+    and clashes.has(:same_and_different)
+  expect clashes.any(clash => clash is :two_containers(_, _))
+  expect clashes.any(clash => clash is :union_members(_, _))
 }

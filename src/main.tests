@@ -5,6 +5,9 @@ import server/scenarios {
   write_file,
 }
 import ./helpers { describe }
+import ./map_reader { expect_map_matches }
+import ./plans
+import ./worlds
 
 const layouts_file = "struct Node \{ count: u8, next: *Node }\nlet head: *Node\n"
 const ring_file = "head.next.next.count > 5\nhead.next.next.next == head\n"
@@ -42,6 +45,24 @@ test "the default machine has 8-byte pointers and is little-endian" with scenari
       .starts_with("56 bytes at 0x10000, 8-byte pointers, little-endian\n")
     expect run_command("--help").stdout.contains("usage")
   })
+}
+
+test "on drawn input, the printed map and the saved file agree with the facts" with scenarios {
+  with_tool(
+    () => for seed in 400..460 {
+      plan = plans.drawn(seed)
+      var world = worlds.World(plan, seed)
+      facts = List.filled_by(seed % 20, _ => world.true_fact())
+      write_file("layouts", plan.declarations)
+
+      endian = if seed % 2 == 0 { "little" } else { "big" }
+      base = u64(8 * seed)
+      machine = "--base {base} --pointer-size {plan.pointer_size} --endian {endian}"
+      result = run_command("layouts - -o image {machine}", input: worlds.texts(facts).join("\n"))
+      expect result.exit_code == 0 and result.stderr == ""
+      expect_map_matches(plan, facts, base, endian, result.stdout, read_file_bytes("image") else [])
+    }
+  )
 }
 
 test "a conflict names each fact's file, and leaves the old image" with scenarios {

@@ -1,5 +1,9 @@
 import ./build
-import ./helpers { describe }
+import ./helpers { describe, describe_plan }
+import ./integers { ByteOrder }
+import ./map_reader { expect_map_matches }
+import ./plans
+import ./worlds
 
 test "the map shows objects, names, pointers and narrowed ranges" {
   description = describe(
@@ -34,4 +38,21 @@ test "the map shows objects, names, pointers and narrowed ranges" {
         12   0x100c     1  spare           u8     0
 
     """
+}
+
+test "a drawn map agrees with its image, and leads a tester to each fact" {
+  for seed in 0..1200 {
+    plan = plans.for_seed(seed)
+    var world = worlds.World(plan, seed)
+    facts = List.filled_by(seed % 25, _ => world.true_fact())
+    order: ByteOrder = if seed % 2 == 0 { :little } else { :big }
+
+    // Half of the bases are near the last address.
+    base =
+      u64(if seed % 4 < 2 { 8 + 8 * seed } else { (i128(1) << (8 * plan.pointer_size)) - 0x4000 })
+    description = describe_plan(plan, worlds.texts(facts))
+    fixture = build.build(description, base, order)
+    map = render(description, fixture)
+    expect_map_matches(plan, facts, base, order.name, map, fixture.image.bytes)
+  }
 }

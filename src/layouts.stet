@@ -1,6 +1,7 @@
 // The table of types, which are laid out as C lays them out: each integer and pointer is aligned
 // to its own size, and each record to its strictest field.
 import ./integers { Integer }
+import ./meaning { alignment_of, size_of }
 import ./packing { Alignment, ByteCount, Extent, TooLarge }
 
 // Each type is in the table once, so two types are the same just when their ids are.
@@ -63,9 +64,23 @@ pub fn Layouts.array_of(edit self, element: TypeId, count: i128) -> TypeId {
 pub fn Layouts.define(edit self, id: TypeId, kind: RecordKind, members: Map<Text, TypeId>) {
   require not members.is_empty()
 
+  claim if succeeds {
+    @shapes[id] is :record(record)
+      and record.kind == kind
+      and record.fields.size == members.size
+      and (every i, member in members.entry_list() {
+        record.fields.key_at(i) == member.key and record.fields.value_at(i).type_id == member.value
+      })
+      and is_laid_out(old self, record)
+  }
+
   extents = members.values().map(member => @extent(member))
   var alignment: Alignment = 1, largest: ByteCount = 0
-  for extent in extents {
+  for done, extent in extents {
+    invariant every earlier in extents[..done] {
+      earlier.alignment <= alignment and earlier.size <= largest
+    }
+
     alignment = max(alignment, extent.alignment)
     largest = max(largest, extent.size)
   }
@@ -76,12 +91,37 @@ pub fn Layouts.define(edit self, id: TypeId, kind: RecordKind, members: Map<Text
   }
 
   var fields = Map<Text, Part>()
-  for name, type_id in members {
-    fields[name] = Part { type_id, offset: packed.offsets[fields.size] }
+  for i in 0..members.size {
+    invariant fields.size == i
+    invariant every j in 0..i {
+      fields.key_at(j) == members.key_at(j)
+        and fields.value_at(j) == Part { type_id: members.value_at(j), offset: packed.offsets[j] }
+    }
+
+    fields[members.key_at(i)] = Part { type_id: members.value_at(i), offset: packed.offsets[i] }
   }
 
   extent = Extent { size: packed.end.round_up(alignment), alignment }
   @shapes[id] = :record(Record { name: @name(id), kind, fields, extent })
+}
+
+// Each field is inside the record, and is aligned wherever the record is, even in an array. A
+// struct's fields are in order and don't overlap, and a union's all start at its first byte.
+spec fn is_laid_out(layouts: Layouts, record: Record) -> Bool {
+  fields = record.fields.entry_list().map(entry => entry.value)
+  record.extent.size % record.extent.alignment == 0 and every j, field in fields {
+    alignment = alignment_of(layouts, field.type_id)
+    alignment > 0
+      and field.offset % alignment == 0
+      and record.extent.alignment % alignment == 0
+      and field.offset + size_of(layouts, field.type_id) <= record.extent.size
+      and match record.kind {
+        :union => field.offset == 0
+        :struct => every earlier in fields[..j] {
+          earlier.offset + size_of(layouts, earlier.type_id) <= field.offset
+        }
+      }
+  }
 }
 
 pub fn Layouts.shape(self, id: TypeId) -> read Shape { @shapes[id] }

@@ -83,6 +83,7 @@ pub fn Census.equate(edit self, one: Size, other: Size, routes: ProofOnly<(Route
   proved require address_at(@description, @image, routes.0)
     == address_at(@description, @image, routes.1)
 
+  // Each part moves with its object, so what ties the parts also ties the objects.
   prove every rival: Image {
     shift(@description, @image, rival, routes.0)
         == shift(@description, @image, rival, object_of(routes.0))

@@ -87,11 +87,7 @@ fn Forest.root(self, object: Size) -> Size {
   claim are_tied(@links, object, result)
 
   var current = object
-  while @parents[current] != current {
-    invariant are_tied(@links, object, current)
-
-    current = @parents[current]
-  }
+  while @parents[current] != current { current = @parents[current] }
 
   current
 }

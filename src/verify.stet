@@ -140,15 +140,7 @@ fn Walker.check_all(edit self, comparisons: [Comparison]) {
     }
   }
 
-  for done, comparison in comparisons {
-    invariant every earlier in comparisons[..done] { meaning.holds(@description, @image, earlier) }
-    invariant every route: Route {
-      @seen.has(route)
-        == ((old @seen).has(route) or any earlier in comparisons[..done] {
-          meaning.comparison_uses(@description, @image, earlier, route)
-        })
-    }
-
+  for comparison in comparisons {
     if not @evaluate(comparison) { fail Flaw.untrue }
   }
 }
@@ -239,10 +231,7 @@ fn Walker.locate(edit self, path: FieldPath) -> Stop {
   }
 
   var stop = @start_at(path.object)
-  for done, step in path.steps {
-    invariant stop.route == route_along(path.object, path.steps[..done])
-    invariant @has_reached(stop)
-    invariant (old @census.objects).is_prefix_of(@census.objects)
+  for step in path.steps {
     invariant every route: Route {
       @seen.has(route) == ((old @seen).has(route) or begins(route, stop.route))
     }

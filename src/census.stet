@@ -8,13 +8,14 @@ import ./ties { Holder, Links, Shifts }
 
 pub data Object { offset: Size, size: Size, route: ProofOnly<Route> }
 
-// The named objects come first, in their order. Each time that a pointer is followed, its target is
-// listed again, since whether it has to be one of the others is just what's being checked.
+// The named objects come first, in their order. A target is listed once for each way to reach it,
+// since whether those have to lead to one object is just what's being checked.
 pub type Census {
   pub readonly description: read Description,
   pub readonly image: read Image,
   pub readonly objects: List<Object>,
   links: Links,
+  targets: Map<(Holder, Size), Size> = Map(),  // each target's number, by its holder and its size
 }
   claim @description.objects.size <= @objects.size, @objects.size == @links.holders.size
   claim every i in 0..@description.objects.size { @objects[i].route == :named(i) }
@@ -22,9 +23,12 @@ pub type Census {
   claim every i, holder in @links.holders {
     if holder is some(pointer) {
       @objects[i].route is :after(source, :follow)
-        and ends_in(@objects, pointer.object, source)
+        and ends_in(@description, @image, @objects, pointer.object, source)
         and address_at(@description, @image, source) == @image.base + pointer.offset
     }
+  }
+  claim every key, i in @targets {
+    i < @objects.size and @links.holders[i] == key.0 and @objects[i].size == key.1
   }
   claim every pair in @links.equated {
     @objects.get(pair.0) is some(one)
@@ -37,17 +41,27 @@ pub spec fn is_accurate(description: Description, image: Image, object: Object) 
     and size_at(description, object.route) == object.size
 }
 
-// Whether a route ends at this object, or at a part of it.
-pub spec fn ends_in(objects: [Object], object: Int, route: Route) -> Bool {
-  objects.get(object) is some(found) and found.route == object_of(route)
+// Whether a route's end moves with this object, as the object's parts do.
+pub spec fn ends_in(
+  description: Description,
+  image: Image,
+  objects: [Object],
+  object: Int,
+  route: Route,
+) -> Bool {
+  objects.get(object) is some(found) and every rival: Image {
+    shift(description, image, rival, route) == shift(description, image, rival, found.route)
+  }
 }
 
-pub spec fn object_of(route: Route) -> Route {
-  if route is :after(whole, :enter(_)) { object_of(whole) } else { route }
+pub spec fn lists(description: Description, objects: [Object], route: Route) -> Bool {
+  any object in objects { stands_for(description, object, route) }
 }
 
-pub spec fn lists(objects: [Object], route: Route) -> Bool {
-  any object in objects { object.route == route }
+spec fn stands_for(description: Description, object: Object, route: Route) -> Bool {
+  object.size == size_at(description, route) and every image: Image {
+    address_at(description, image, object.route) == address_at(description, image, route)
+  }
 }
 
 pub fn Census.new(description: Description, image: Image) -> Census {
@@ -67,39 +81,34 @@ fn named_object(description: Description, image: Image, object: Size) -> Object 
 pub fn Census.add_target(edit self, holder: Holder, take target: Object) -> Size {
   proved require is_accurate(@description, @image, target)
   proved require target.route is :after(source, :follow)
-    and ends_in(@objects, holder.object, source)
+    and ends_in(@description, @image, @objects, holder.object, source)
     and address_at(@description, @image, source) == @image.base + holder.offset
-  claim identical(@objects, old @objects + [target]), result == old @objects.size
+  claim identical(@objects, old @objects) or identical(@objects, old @objects + [target])
+  claim result < @objects.size and stands_for(@description, @objects[result], target.route)
+
+  number = @targets.get_or_insert((holder, target.size), @objects.size)
+  if number < @objects.size { return number }
 
   @objects.push(target)
   @links.holders.push(holder)
-  @objects.size - 1
+  number
 }
 
 // Notes that a fact equates the ends of two routes, which are in these objects.
 pub fn Census.equate(edit self, one: Size, other: Size, routes: ProofOnly<(Route, Route)>) {
-  proved require ends_in(@objects, one, routes.0), ends_in(@objects, other, routes.1)
+  proved require ends_in(@description, @image, @objects, one, routes.0),
+    ends_in(@description, @image, @objects, other, routes.1)
   proved require is_forced(@description, routes.0, routes.1, 0)
   proved require address_at(@description, @image, routes.0)
     == address_at(@description, @image, routes.1)
-
-  // Each part moves with its object, so what ties the parts also ties the objects.
-  prove every rival: Image {
-    shift(@description, @image, rival, routes.0)
-        == shift(@description, @image, rival, object_of(routes.0))
-      and shift(@description, @image, rival, routes.1)
-        == shift(@description, @image, rival, object_of(routes.1))
-  } by {
-    part_moves_with_object(@description, @image, rival, routes.0)
-    part_moves_with_object(@description, @image, rival, routes.1)
-  }
 
   @links.equated.push((one, other))
 }
 
 pub fn Census.first_fault(self) -> Fault? {
+  proved require every object in @objects { is_object(@description, @image, object.route) }
   proved require every route: Route {
-    lists(@objects, route) == is_object(@description, @image, route)
+    if is_object(@description, @image, route) { lists(@description, @objects, route) }
   }
 
   claim if result is none {
@@ -135,16 +144,6 @@ spec fn shift(description: Description, image: Image, rival: Image, route: Route
   address_at(description, rival, route) - address_at(description, image, route)
 }
 
-proof fn part_moves_with_object(
-  description: Description,
-  image: Image,
-  rival: Image,
-  route: Route,
-) {
-  claim shift(description, image, rival, route)
-    == shift(description, image, rival, object_of(route))
-}
-
 spec fn shifts_in(census: Census, rival: Image) -> Shifts {
   Shifts {
     of: census.objects.map(object => shift(census.description, census.image, rival, object.route)),
@@ -154,17 +153,6 @@ spec fn shifts_in(census: Census, rival: Image) -> Shifts {
 proof fn rival_obeys_links(census: Census, rival: Image) {
   require facts_hold(census.description, rival)
   claim ties.obeys(census.links, shifts_in(census, rival))
-
-  prove every object in census.objects {
-    if object.route is :after(source, :follow) {
-      shift(census.description, census.image, rival, source)
-        == shift(census.description, census.image, rival, object_of(source))
-    }
-  } by {
-    if object.route is :after(source, :follow) {
-      part_moves_with_object(census.description, census.image, rival, source)
-    }
-  }
 }
 
 proof fn tied_objects_are_forced(census: Census, i: Int, j: Int) {

@@ -4,7 +4,7 @@ import ./census { Census, Object, ends_in, lists }
 import ./description { Comparison, Description, FieldPath, Number, Pointer }
 import ./image { Image }
 import ./layouts { TypeId }
-import ./meaning { Route, address_at, begins, is_union_at, route_along, route_of, type_at }
+import ./meaning { Route, address_at, begins, is_union_at, route_of, type_at }
 import ./spans { Fault }
 import ./ties { Holder }
 
@@ -36,8 +36,11 @@ fn walk(description: Description, image: Image) -> Census {
   claim if succeeds {
     identical(result.description, description)
       and identical(result.image, image)
+      and (every object in result.objects { meaning.is_object(description, image, object.route) })
       and every route: Route {
-        lists(result.objects, route) == meaning.is_object(description, image, route)
+        if meaning.is_object(description, image, route) {
+          lists(description, result.objects, route)
+        }
       }
   }
 
@@ -91,9 +94,14 @@ type Walker {
   }
   claim identical(@census.description, @description), identical(@census.image, @image)
   claim every route: Route {
-    lists(@census.objects, route) == match route {
-      :named(object) => 0 <= object < @description.objects.size
-      :after(_, step) => step is :follow and @seen.has(route)
+    if @seen.has(route) and route is :after(_, :follow) {
+      lists(@description, @census.objects, route)
+    }
+  }
+  claim every object in @census.objects {
+    match object.route {
+      :named(i) => 0 <= i < @description.objects.size
+      :after(_, step) => step is :follow and @seen.has(object.route)
     }
   }
 
@@ -118,7 +126,7 @@ spec fn location_of(description: Description, image: Image, route: Route) -> Loc
 spec fn Walker.has_reached(self, stop: Stop) -> Bool {
   @image.base + stop.location.offset == address_at(@description, @image, stop.route)
     and stop.location.type_id == type_at(@description, stop.route)
-    and ends_in(@census.objects, stop.object, stop.route)
+    and ends_in(@description, @image, @census.objects, stop.object, stop.route)
 }
 
 spec fn is_stated(description: Description, comparison: Comparison) -> Bool {

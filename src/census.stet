@@ -150,11 +150,6 @@ spec fn shifts_in(census: Census, rival: Image) -> Shifts {
   }
 }
 
-proof fn rival_obeys_links(census: Census, rival: Image) {
-  require facts_hold(census.description, rival)
-  claim ties.obeys(census.links, shifts_in(census, rival))
-}
-
 proof fn tied_objects_are_forced(census: Census, i: Int, j: Int) {
   require 0 <= i < census.objects.size, 0 <= j < census.objects.size
 
@@ -164,9 +159,8 @@ proof fn tied_objects_are_forced(census: Census, i: Int, j: Int) {
     is_forced(census.description, one.route, other.route, other.offset - one.offset)
   }
 
+  // Any image that meets the facts moves the objects only as the links allow.
   prove every rival: Image {
     if facts_hold(census.description, rival) { ties.obeys(census.links, shifts_in(census, rival)) }
-  } by {
-    rival_obeys_links(census, rival)
   }
 }

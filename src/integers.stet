@@ -49,9 +49,11 @@ pub fn Integer.load(self, bytes: [u8], at: Size, order: ByteOrder) -> i128 {
   claim result == number_in(bytes[at..at + @size], order, @lowest < 0)
 
   // std has a lemma for what a load of each width gives.
-  proof if @size == 2 { loads_16(bytes, at) }
-  proof if @size == 4 { loads_32(bytes, at) }
-  proof if @size == 8 { loads_64(bytes, at) }
+  proof {
+    if @size == 2 { loads_16(bytes, at) }
+    if @size == 4 { loads_32(bytes, at) }
+    if @size == 8 { loads_64(bytes, at) }
+  }
 
   bits: i128 = match (@size, order) {
     (1, _) => bytes[at]

@@ -14,6 +14,7 @@
 4. If my facts need two members of one union, I get a conflict and no image.
 5. I'm told of a conflict only if there is one, and every fact that's shown is needed for it.
 6. A run that ends in a conflict or a mistake leaves my files as they were.
+7. The map tells the truth about the image: where each object is, and what each field holds.
 
 ## Other rules
 - An object lies inside another only as a whole field or element of just its type. So a `[2]u8`

@@ -65,23 +65,42 @@ parts of the input again and again: 1.5 seconds among 50,000 facts, and 5 for a 
 case of that takes exponential time.
 
 ## How sure it is
+**Checked on every run, by a check that's proved.** The solver isn't proved. Before anything is
+written, its image is checked, and a wrong one stops the run with exit code 101. It's proved that
+any image which passes has these properties, which src/meaning.stet spells out:
+- Every fact is true of the bytes, with numbers read in the byte order and with the sign that they
+  should have.
+- Every named object, all that a fact's path passes through, and the target of every pointer that a
+  fact compares and that isn't null, is aligned and wholly inside the image.
+- No union is entered by two different members, whichever paths lead to it.
+- If two of those objects share a byte, one is wholly inside the other, and is at that same place in
+  it in every image that meets the facts.
+- Every byte belongs to one of those objects, so there's no padding between them.
+
+That proof starts from what the parser made of the input, with its table of sizes and offsets, and
+from the offsets that the builder gave the named objects. It doesn't say that a run ever succeeds.
+
 **Proved**
-- The function that places a struct's fields and an image's objects gives each an aligned offset,
-  with no overlap and no more padding than alignment needs. That it's given the right sizes, and
-  that its offsets are used rightly, is only tested.
-- A stored number or pointer reads back the same, and changes no other bytes. That the bytes are in
-  the right order is only tested.
-- The image's file is written only after a build has succeeded.
+- The only bytes handed over for saving are those of an image that passed the check, built for the
+  base and byte order that were asked for. The map is drawn from that same build. The one-line
+  function that passes the bytes to the file is only tested.
+- A run that ends in a conflict or a mistake writes no file, and one with `-o` that succeeds has
+  saved its image.
+- When a record is defined, each field is aligned and inside it. A struct's fields are in order and
+  don't overlap, and a union's all start at its first byte.
+- The function that places fields and objects adds no more padding than alignment needs.
+- A stored number or pointer reads back the same, and changes no other bytes.
 
-**Checked on every run.** Before anything is written, each fact is evaluated against the finished
-bytes. Each object that a fact reaches has to be aligned and inside the image, and no union may be
-entered by two members. It's proved that no build skips this check. The check itself is only tested,
-and shares the parser and the layouts with the builder.
-
-**Only tested**
-- Facts that can hold are never called a conflict, and objects overlap only where the facts force
-  it. The tests draw facts from made-up memories, and compare the choice of numbers with trying
-  every value.
-- A conflict shows no fact that it doesn't need.
-- There's no padding between objects.
-- The parser, the map and the layouts, which a C program also checks by walking an image.
+**Only tested.** Unless a line says otherwise, the tests draw layouts, pointer sizes and facts, and
+compare the program with plain versions that share none of its code.
+- Facts that can hold are built: they're neither called a conflict nor stopped by the check. Facts
+  that can't, such as those that need two members of a union, are reported as a conflict.
+- The facts that a conflict shows can't hold together, and can without any one of them.
+- The map agrees with the image: each address, size, value and pointer target, and where each named
+  object is. A byte that it gives no value is zero.
+- A range in the map allows the value that a made-up memory has. That ranges are exact, and that
+  numbers are found whenever there are any, is compared with trying every value in small cases.
+- The parser, and that sizes and offsets are exactly C's. With 8-byte pointers, a C compiler judges
+  300 drawn records, and a C program walks one image.
+- On fixed examples only: the wording of messages, the order of objects, which value in a range is
+  chosen, and that a write which fails leaves the old image or the new one.

@@ -35,6 +35,12 @@ expect_exit 1 "$PROGRAM" ring more -o image
 expect_text err 'more:1: head.next =='
 cmp expected image
 
+# Standard input is an input like any other, when it's redirected from a file.
+cp ring facts
+expect_exit 2 "$PROGRAM" - -o facts < facts
+expect_text err 'the image would overwrite this input'
+cmp ring facts
+
 expect_exit 2 "$PROGRAM" missing
 expect_text err 'no such file or folder'
 

@@ -69,11 +69,18 @@ fn read_description(options: Options) -> Description {
 }
 
 fn read_input(file: cli.FileOrDash, out: cli.File?) -> List<u8> {
-  if file.path() is some(path) and out is some(image) and io.is_same_file(path, image.path()) {
+  if out is some(image) and is_read_from(file, image) {
     fail Failure.bad_input("{file.text()}: the image would overwrite this input")
   }
 
   io.reader_or_stdin(file.path()).read_all()
+}
+
+// Standard input may have been redirected from the file. There's no telling what feeds a pipe.
+fn is_read_from(input: cli.FileOrDash, file: cli.File) -> Bool {
+  if input.path() is some(path) { return io.is_same_file(path, file.path()) }
+  :ok(redirected) = Stdin.stat_file() else return false
+  io.stat(file.path()) is some(found) and found.is_same_file(redirected)
 }
 
 // A proof can't see what's passed to `add`, so this should stay too simple to be wrong.

@@ -39,7 +39,11 @@ cmp expected image
 cp ring facts
 expect_exit 2 "$PROGRAM" - -o facts < facts
 expect_text err 'the image would overwrite this input'
+ln -s facts link
+expect_exit 2 "$PROGRAM" /dev/null - -o link < facts
 cmp ring facts
+expect_exit 0 "$PROGRAM" - -o facts --base 0x100 --pointer-size 2 < ring
+cmp expected facts
 
 expect_exit 2 "$PROGRAM" missing
 expect_text err 'no such file or folder'

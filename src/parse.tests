@@ -101,3 +101,8 @@ test "a mistake in a fact is located and explained" {
   bad = each(BadFact.all)
   expect mistake_in(declarations + bad.text) == bad.mistake
 }
+
+test "a comment ends at a carriage return" {
+  description = describe("# a byte\rlet a: u8\ra == 5\r")
+  expect description.facts.map(fact => (fact.line, fact.text)) == [(3, "a == 5")]
+}

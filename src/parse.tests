@@ -106,3 +106,25 @@ test "a comment ends at a carriage return" {
   description = describe("# a byte\rlet a: u8\ra == 5\r")
   expect description.facts.map(fact => (fact.line, fact.text)) == [(3, "a == 5")]
 }
+
+table LineEnd | text: Str {
+  lf          | "\n"
+  cr_lf       | "\r\n"
+  cr          | "\r"
+}
+
+data Line { has_fact: Bool, comment: Text?, end: LineEnd }
+
+test "every fact is read, with its line, whatever comments and line ends are around it" (
+  lines: [Line],
+) {
+  var text = "let a: u8\n", stated = List<(Int, Text)>()
+  for i, line in lines {
+    if line.has_fact { stated.push((i + 2, "a != {i}")) }
+    text.add(if line.has_fact { "a != {i}" } else { " " })
+    if line.comment is some(words) { text.add("#" + words.replace("\r", "").replace("\n", "")) }
+    text.add(line.end.text)
+  }
+
+  expect describe(text).facts.map(fact => (fact.line, fact.text)) == stated
+}

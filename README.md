@@ -42,8 +42,8 @@ Several files are read in order, and `-` is standard input:
 options, and 3 if it can't write.
 
 ## The input
-Each statement has its own line, and `#` starts a comment. A name is declared before it's used,
-except that a pointer can name a record that comes later, or never.
+Each statement has its own line, which ends with LF, CR LF or CR, and `#` starts a comment. A name
+is declared before it's used, except that a pointer can name a record that comes later, or never.
 
 | Write | For |
 |-|-|

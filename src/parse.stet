@@ -8,7 +8,9 @@ import ./tokens { Tokens }
 const keywords: List<Text> = ["struct", "union", "let", "null"]
 
 // Adds one file's statements. They can use all that earlier files declared.
-pub fn add_file(edit description: Description, file: Str, text: Str) {
+pub fn add_file(edit description: Description, file: Str, contents: Str) {
+  // As in C, a line ends with LF, CR LF or CR.
+  text = contents.replace("\r\n", "\n").replace("\r", "\n")
   lines = scan.LineIndex.new(text)
   var input = Tokens.new(text)
   input.eat_line_breaks()

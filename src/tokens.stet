@@ -2,7 +2,7 @@
 // only skipped on request.
 import scan { ParseError }
 
-const blanks = ascii_set(" \t\r")
+const blanks = ascii_set(" \t")
 const word_bytes = ascii_set_where(c => c is 'a'..='z' | 'A'..='Z' | '0'..='9' | '_')
 
 // It always stands at a token, a line break or the end of the text.

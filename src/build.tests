@@ -99,3 +99,26 @@ test "a pointer that can't be null also settles its difference from another" {
   image = image_of("let p: *u8\nlet q: *u8\np != q\nq != null")
   expect image.bytes.load_le64(0) == 0 and image.bytes.size == 17
 }
+
+// Declares ids, and says that they all differ.
+fn distinct_ids(count: Size) -> Text {
+  var text = "let id: [{count}]u8\n"
+  for i in 0..count {
+    for j in i + 1..count { text.add("id[{i}] != id[{j}]\n") }
+  }
+
+  text
+}
+
+test "sixteen ids fill their range, though only the first may be 8" {
+  var text = distinct_ids(16) + "id[0] < 16\n"
+  for i in 1..16 { text.add("8 != id[{i}] < 16\n") }
+  bytes = image_of(text).bytes
+  expect bytes[0] == 8 and bytes.sorted() == List.filled_by(16, i => u8(i))
+}
+
+test "twelve ids don't fit in twelve values if one is reserved" {
+  var text = distinct_ids(12)
+  for i in 0..12 { text.add("3 != id[{i}] < 12\n") }
+  expect image_of(text) fails Clash.no_values
+}

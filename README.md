@@ -62,7 +62,8 @@ bit fields, packed records, floats or casts. A byte that no fact mentions is zer
 A list of 100,000 nodes with 500,000 facts builds in about 2 seconds. Isolating a conflict solves
 parts of the input again and again: 1.5 seconds among 50,000 facts, and 5 for a conflict that needs
 4,000. Many `!=` facts between fields with very few values can encode graph coloring, and a hard
-case of that takes exponential time.
+case of that takes exponential time. A few dozen ids that all differ and just fill their range are
+quick, even with some values reserved.
 
 ## How sure it is
 **Checked on every run, by a check that's proved.** The solver isn't proved. Before anything is
@@ -100,6 +101,8 @@ compare the program with plain versions that share none of its code.
   object is. A byte that it gives no value is zero.
 - A range in the map allows the value that a made-up memory has. That ranges are exact, and that
   numbers are found whenever there are any, is compared with trying every value in small cases.
+- Up to 31 ids that just fill their range are built, and up to 17 that are a value short are shown
+  as a conflict, without a long search.
 - The parser, and that sizes and offsets are exactly C's. With 8-byte pointers, a C compiler judges
   300 drawn records, and a C program walks one image.
 - On fixed examples only: the wording of messages, the order of objects, which value in a range is

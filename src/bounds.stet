@@ -3,6 +3,9 @@ import graph { Graph }
 
 pub data Range { low: i128, high: i128 }
 
+pub fn Range.is_single(self) -> Bool { @low == @high }
+pub fn Range.nearest_zero(self) -> i128 { i128(0).clamp(@low, @high) }
+
 // Says that `upper >= lower + least`, for two variables. `least` may be negative.
 pub data Gap { lower: Size, upper: Size, least: i128 }
 

@@ -4,47 +4,46 @@
 // which is the greater, and adds that as one more gap. At a dead end it goes back to the latest
 // decision that had a part in it (conflict-directed backjumping). It never tries values one by one,
 // so the width of a range costs nothing.
+//
+// That's slow when there are few values to go round. So once it has met a dead end, it's raced
+// against the search in trials.stet, which does try values.
 import ./bounds { Gap, Range }
-
-// Says that `left != right + offset`, for two variables.
-pub data Unequal { left: Size, right: Size, offset: i128 }
+import ./problem { Outcome, Problem, Unequal }
+import ./trials { Trials }
 
 // `ranges` have to be narrowed by `gaps` already. Returns none if there's no solution.
 pub fn choose_values(ranges: [Range], gaps: [Gap], unequals: [Unequal]) -> List<i128>? {
-  if is_overcrowded(ranges, unequals) { return none }
-
+  // Most problems have no dead end.
   var search = Search.new(ranges, gaps, unequals)
-  while search.next_violation() is some(unequal) {
-    if not search.separate(unequal) { return none }
+  while not search.has_gone_back {
+    match search.step() {
+      :solved(values) => return values
+      :impossible => return none
+      :unfinished => {}
+    }
   }
 
-  search.values
+  var values = problem.starting_values(ranges, gaps)
+  for piece in Problem { ranges, gaps, unequals }.pieces() {
+    found = try race(piece.problem)
+    for variable, number in piece.variables { values[variable] = found[number] }
+  }
+
+  values
 }
 
-// Looks for variables that all have to differ, in a range with fewer values than there are of them.
-// The search would only find that out by trying them in every order. This may miss such a group.
-fn is_overcrowded(ranges: [Range], unequals: [Unequal]) -> Bool {
-  var rivals = List.filled(ranges.size, Set<Size>())
-  for Unequal { left, right, offset } in unequals {
-    if offset != 0 or left == right { continue }
-    rivals[left].add(right)
-    rivals[right].add(left)
-  }
-
-  for first, range in ranges {
-    value_count = range.high - range.low + 1
-    if rivals[first].size < value_count { continue }
-
-    var group = List<Size>()
-    for rival in rivals[first] {
-      is_inside = range.low <= ranges[rival].low and ranges[rival].high <= range.high
-      if is_inside and group.all(member => rivals[rival].has(member)) { group.push(rival) }
+// Each way to search is quick on some problems that would take the other for ever. So they take
+// turns, by a count of their work and not by the clock, which keeps the answer the same each time.
+fn race(problem: Problem) -> List<i128>? {
+  var search = Search.new(problem.ranges, problem.gaps, problem.unequals)
+  var trials = Trials.new(problem)
+  loop {
+    match if search.work <= trials.work() { search.step() } else { trials.step() } {
+      :solved(values) => return values
+      :impossible => return none
+      :unfinished => {}
     }
-
-    if group.size >= value_count { return true }
   }
-
-  false
 }
 
 // Positions in Search.decisions. The gaps of those decisions can't all be kept.
@@ -75,14 +74,15 @@ type Search {
   pending: Deque<Link> = Deque(),  // links that a change has yet to be passed along
   decisions: List<Decision> = [],
   trail: List<(Size, Ceiling)> = [],  // what the ceilings were before the decisions
+  has_gone_back: Bool = false,
+  work: Int = 0,  // about how many rules it has looked at
 }
 
 fn Search.new(ranges: [Range], gaps: [Gap], unequals: [Unequal]) -> Search {
   count = ranges.size
-  nearest_zero = ranges.map(range => i128(0).clamp(range.low, range.high))
   var search = Search {
     ranges,
-    values: bounds.raise(nearest_zero, gaps) else panic("the ranges were narrowed by these gaps"),
+    values: problem.starting_values(ranges, gaps),
     ceilings: ranges.map(range => Ceiling { value: range.high }),
     links_by_lower: List.filled(count, []),
     links_by_upper: List.filled(count, []),
@@ -107,6 +107,11 @@ fn Search.add_link(edit self, link: Link) {
   @links_by_upper[link.gap.upper].push(link)
 }
 
+fn Search.step(edit self) -> Outcome {
+  unequal = @next_violation() else return :solved(@values)
+  if @separate(unequal) { :unfinished } else { :impossible }
+}
+
 // It stays with one variable until that has no violations, and `separate` prefers to move the
 // other. So, as in greedy graph coloring, variables that needn't differ keep sharing a value.
 fn Search.next_violation(edit self) -> Unequal? {
@@ -118,6 +123,7 @@ fn Search.next_violation(edit self) -> Unequal? {
 
     variable = try @unchecked.next()
     @checking.extend(@unequals_of[variable])
+    @work += @checking.size
   }
 }
 
@@ -162,6 +168,7 @@ fn Search.apply_last_decision(edit self) -> Blame? {
 fn Search.lower_ceilings(edit self, added: Link) -> Size? {
   @pending.push_back(added)
   while @pending.pop_front() is some(link) {
+    @work += 1
     Gap { lower, upper, least } = link.gap
     limit = @ceilings[upper].value - least
     if @ceilings[lower].value <= limit { continue }
@@ -181,6 +188,7 @@ fn Search.lower_ceilings(edit self, added: Link) -> Size? {
 fn Search.raise_values(edit self, added: Link) {
   @pending.push_back(added)
   while @pending.pop_front() is some(link) {
+    @work += 1
     Gap { lower, upper, least } = link.gap
     needed = @values[lower] + least
     if @values[upper] >= needed { continue }
@@ -206,6 +214,7 @@ fn Search.blame_for(self, stuck: Size, last: Size) -> Blame {
 // Takes decisions back until it finds one that's to blame and has a way left to try, and turns that
 // one round. Returns false if there's none.
 fn Search.backjump(edit self, take blame: Blame) -> Bool {
+  @has_gone_back = true
   while @decisions.pop() is some(decision) {
     @undo(decision)
     if not blame.swap_remove(@decisions.size) { continue }

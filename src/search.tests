@@ -28,6 +28,37 @@ fn can_extend(values: List<i128>, ranges: [Range], gaps: [Gap], unequals: [Unequ
   false
 }
 
+// A race could hide a wrong answer from its loser, so each search is also run by itself.
+type Method = race | decisions_alone | trials_alone
+
+fn solve_by(method: Method, ranges: [Range], gaps: [Gap], unequals: [Unequal]) -> List<i128>? {
+  if method is :race { return solve(ranges, gaps, unequals) }
+
+  whole = Problem { ranges: try bounds.narrow(ranges, gaps), gaps, unequals }
+  var search = Search.new(whole.ranges, gaps, unequals), trials = Trials.new(whole)
+  loop {
+    match if method is :trials_alone { trials.step() } else { search.step() } {
+      :solved(values) => return values
+      :impossible => return none
+      :unfinished => {}
+    }
+  }
+}
+
+// Returns whether there's a solution, after comparing each method with the plain version.
+fn is_solved(ranges: [Range], gaps: [Gap], unequals: [Unequal]) -> Bool {
+  has_solution = can_extend([], ranges, gaps, unequals)
+  for method in Method.all {
+    found = solve_by(method, ranges, gaps, unequals)
+    expect (found is not none) == has_solution
+    values = found else continue
+    expect is_allowed(values, gaps, unequals)
+    for i, range in ranges { expect range.low <= values[i] <= range.high }
+  }
+
+  has_solution
+}
+
 // These are drawn to be about as often solvable as not, so that the search has to go back a lot.
 test "a solution is found just when trying every value finds one" {
   var rng = random.new(1), solved_count = 0
@@ -45,12 +76,25 @@ test "a solution is found just when trying every value finds one" {
       unequals.push(Unequal { left, right, offset: rng.below(3) - 1 })
     }
 
-    found = solve(ranges, gaps, unequals)
-    expect (found is not none) == can_extend([], ranges, gaps, unequals)
-    values = found else continue
-    solved_count += 1
-    expect is_allowed(values, gaps, unequals)
-    for i, range in ranges { expect range.low <= values[i] <= range.high }
+    if is_solved(ranges, gaps, unequals) { solved_count += 1 }
+  }
+
+  expect 400 < solved_count < 1100
+}
+
+// These have constants, ranges that don't meet, and crowds that lack a pair or two.
+test "the same holds where most variables have to differ" {
+  var rng = random.new(2), solved_count = 0
+  for _ in 0..1500 {
+    count = 3 + rng.below(6)
+    lows = List.filled_by(count, _ => rng.below(count - 2) - 2)
+    ranges = lows.map(low => Range { low, high: low + rng.below(4) })
+    unequals = all_different(count).filter(_ => rng.below(8) > 0)
+    gaps = List.filled_by(rng.below(3), _ => {
+      Gap { lower: rng.below(count), upper: rng.below(count), least: rng.below(3) - 2 }
+    })
+
+    if is_solved(ranges, gaps, unequals) { solved_count += 1 }
   }
 
   expect 400 < solved_count < 1100

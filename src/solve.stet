@@ -4,7 +4,8 @@ import ./bounds { Gap, Range }
 import ./description { Description, Number, Relation }
 import ./layouts { Layouts }
 import ./places { Clash, PlaceId, Places }
-import ./search { Unequal }
+import ./problem { Unequal }
+import ./search
 
 // `range` is what the facts leave of the field's range, before any `!=` is considered.
 pub data Choice { value: i128, range: Range }

@@ -37,3 +37,15 @@ awk 'BEGIN {
 }' >> rings
 timeout 60 "$PROGRAM" rings -o image > map
 [ "$(wc -c < image)" -eq 32 ]
+
+# Each of 500 tables has the ids 0 to 15, and only its first may be 8.
+awk 'BEGIN {
+  print "let id: [500][16]u8"
+  for (t = 0; t < 500; t++) for (i = 0; i < 16; i++) {
+    id = "id[" t "][" i "]"
+    print (i > 0 ? "8 != " : "") id " < 16"
+    for (j = 0; j < i; j++) print id " != id[" t "][" j "]"
+  }
+}' > tables
+timeout 60 "$PROGRAM" tables -o image > map
+[ "$(grep -c '\[0\]  *u8  *8 in' map)" -eq 500 ]

@@ -1,0 +1,68 @@
+// What the facts ask of numbers, once each field has become a variable.
+import graph { UnionFind }
+import ./bounds { Gap, Range }
+
+// Says that `left != right + offset`, for two variables.
+pub data Unequal { left: Size, right: Size, offset: i128 }
+
+// `ranges` has one for each variable, and has been narrowed by `gaps`.
+pub data Problem { ranges: List<Range>, gaps: List<Gap> = [], unequals: List<Unequal> = [] }
+
+// How far a search has come.
+pub type Outcome = solved(List<i128>) | impossible | unfinished
+
+// Returns values that keep every gap, and are as near to zero as those let them be.
+pub fn starting_values(ranges: [Range], gaps: [Gap]) -> List<i128> {
+  bounds.raise(ranges.map(range => range.nearest_zero()), gaps)
+    else panic("the ranges were narrowed by these gaps")
+}
+
+// A problem that can be solved by itself. `variables` has each one's number in the whole problem.
+pub type Piece {
+  pub readonly problem: Problem = Problem { ranges: [] },
+  pub readonly variables: Map<Size, Size> = Map(),
+}
+
+// Splits a problem where nothing joins it but constants, which are variables with just one value.
+pub fn Problem.pieces(self) -> List<Piece> {
+  // The ranges already say all that a gap with a constant does.
+  gaps = @gaps.filter(gap => @can_both_vary(gap.lower, gap.upper))
+  var joined = UnionFind.new()
+  for gap in gaps { _ = joined.union(gap.lower, gap.upper) }
+  for Unequal { left, right, .. } in @unequals {
+    if @can_both_vary(left, right) { _ = joined.union(left, right) }
+  }
+
+  var pieces = Map<Size, Piece>()
+  for Gap { lower, upper, least } in gaps {
+    edit piece = pieces.get_or_insert(joined.find(lower), Piece {})
+    gap = Gap { lower: piece.admit(@ranges, lower), upper: piece.admit(@ranges, upper), least }
+    piece.problem.gaps.push(gap)
+  }
+
+  for Unequal { left, right, offset } in @unequals {
+    owner = if @ranges[left].is_single() { right } else { left }
+    edit piece = pieces.get_or_insert(joined.find(owner), Piece {})
+    unequal = Unequal {
+      left: piece.admit(@ranges, left),
+      right: piece.admit(@ranges, right),
+      offset,
+    }
+
+    piece.problem.unequals.push(unequal)
+  }
+
+  pieces.values()
+}
+
+pub fn Problem.can_both_vary(self, one: Size, other: Size) -> Bool {
+  not @ranges[one].is_single() and not @ranges[other].is_single()
+}
+
+// Returns a variable's number in this piece, and adds it if it's new.
+fn Piece.admit(edit self, ranges: [Range], variable: Size) -> Size {
+  if @variables.get(variable) is some(known) { return known }
+  @variables[variable] = @problem.ranges.size
+  @problem.ranges.push(ranges[variable])
+  @problem.ranges.size - 1
+}

@@ -5,7 +5,18 @@
   object or two with the same contents, so it's refused. `&a == &b` and equal pointers merge.
 - **Does taking the address of a union's member require that member?** It's taken to. Any path that
   names a member requires it, even if the two members' bytes could have agreed.
-- **Should a very hard search give up?** The spec gives no limit, so it runs until it has an answer.
+- **Should a very hard search give up?** The spec gives no limit, so it runs until it has an answer,
+  and prints nothing meanwhile. Thirteen ids that all differ, each with `base <= id < base + 12` for
+  a field `base` that's free, are enough to keep it busy for a very long time. The alternative is a
+  limit on its work, and an exit code for "undecided".
+- **May a conflict show facts that aren't needed, to be shown sooner?** It's taken not to (rule 5).
+  So a conflict that's found at once can take minutes or more to show: with 257 `u8` ids that all
+  differ, a ring of 20,000 `<` facts, or 16 or more ids that are a value short and each have their
+  own range. The alternative is to stop isolating after some work, and say so.
+- **Should `-o /dev/stdout` keep the map out of the image?** The map is printed straight after it,
+  so a pipe gets both. The alternative is to refuse that, or to print the map to standard error.
+- **Should 2-byte pointers have their own default base?** 0x10000 is past their last address, so
+  `--pointer-size 2` is a mistake unless `--base` is given too.
 
 ## Rules that must always hold
 1. Every fact that I stated is true of the bytes that I get.
@@ -31,5 +42,7 @@
   with the named ones first.
 - The base is a multiple of 8, and isn't 0. An image that would pass the last address is a mistake
   in the input, and so is a type or an image of more than 2^48 bytes.
+- An image may not be saved over one of the inputs, even one that's redirected to standard input.
+  A file that's piped in, as by `cat`, can't be recognized.
 - A record has at least one field, and an array at least one element.
 - If there are several conflicts, one is shown. A chained comparison counts as one fact.

@@ -39,7 +39,7 @@ Several files are read in order, and `-` is standard input:
 
 `--base ADDRESS`, `--pointer-size 2|4|8` and `--endian little|big` describe the machine. Without
 `-o`, only the map is printed. It exits with 1 for a conflict, 2 for a mistake in the input or the
-options, and 3 if it can't write.
+options, 3 if it can't write, and 102 if memory runs out. The whole image is built in memory.
 
 ## The input
 Each statement has its own line, which ends with LF, CR LF or CR, and `#` starts a comment. A name
@@ -63,7 +63,7 @@ A list of 100,000 nodes with 500,000 facts builds in about 2 seconds. Isolating 
 parts of the input again and again: 1.5 seconds among 50,000 facts, and 5 for a conflict that needs
 4,000. Many `!=` facts between fields with very few values can encode graph coloring, and a hard
 case of that takes exponential time. A few dozen ids that all differ and just fill their range are
-quick, even with some values reserved.
+quick, even with some values reserved. NOTES.md lists the inputs that are known to be slow.
 
 ## How sure it is
 **Checked on every run, by a check that's proved.** The solver isn't proved. Before anything is
@@ -78,13 +78,15 @@ any image which passes has these properties, which src/meaning.stet spells out:
   it in every image that meets the facts.
 - Every byte belongs to one of those objects, so there's no padding between them.
 
-That proof starts from what the parser made of the input, with its table of sizes and offsets, and
-from the offsets that the builder gave the named objects. It doesn't say that a run ever succeeds.
+That proof starts from the facts as they were read, the table of sizes and offsets, and the offsets
+that the builder gave the named objects. So the check wouldn't notice a file or a fact that was
+skipped or misread, or a wrong pointer size or array size. Those are only tested. Nor does the proof
+say that a run ever succeeds or ends.
 
 **Proved**
 - The only bytes handed over for saving are those of an image that passed the check, built for the
-  base and byte order that were asked for. The map is drawn from that same build. The one-line
-  function that passes the bytes to the file is only tested.
+  base and byte order that were asked for. The map is drawn from that same build. Reading the
+  options, and the one-line function that passes the bytes to the file, are only tested.
 - A run that ends in a conflict or a mistake writes no file, and one with `-o` that succeeds has
   saved its image.
 - When a record is defined, each field is aligned and inside it. A struct's fields are in order and
@@ -103,7 +105,9 @@ compare the program with plain versions that share none of its code.
   numbers are found whenever there are any, is compared with trying every value in small cases.
 - Up to 31 ids that just fill their range are built, and up to 17 that are a value short are shown
   as a conflict, without a long search.
+- No fact is lost to a comment or a line end.
 - The parser, and that sizes and offsets are exactly C's. With 8-byte pointers, a C compiler judges
   300 drawn records, and a C program walks one image.
-- On fixed examples only: the wording of messages, the order of objects, which value in a range is
-  chosen, and that a write which fails leaves the old image or the new one.
+- On fixed examples only: the wording of messages, the exit codes, the order of objects, which value
+  in a range is chosen, that no input is overwritten, and that a write which fails leaves the old
+  image or the new one.

@@ -1,10 +1,6 @@
 # Notes
 
 ## Open questions about the spec
-- **Does "equal" merge records that are compared by value?** `a == b` on two records could mean one
-  object or two with the same contents, so it's refused. `&a == &b` and equal pointers merge.
-- **Does taking the address of a union's member require that member?** It's taken to. Any path that
-  names a member requires it, even if the two members' bytes could have agreed.
 - **Should a very hard search give up?** The spec gives no limit, so it runs until it has an answer,
   and prints nothing meanwhile. Thirteen ids that all differ, each with `base <= id < base + 12` for
   a field `base` that's free, are enough to keep it busy for a very long time. The alternative is a
@@ -28,6 +24,9 @@
 7. The map tells the truth about the image: where each object is, and what each field holds.
 
 ## Other rules
+- `a == b` on two records is refused. `&a == &b` and equal pointers merge them.
+- Any path that names a union's member requires that member, even under `&`, and even if the two
+  members' bytes could have agreed.
 - An object lies inside another only as a whole field or element of just its type. So a `[2]u8`
   can't be part of a `[4]u8`, and facts that would need that are a conflict.
 - A path that follows a pointer needs its target to exist, even under `&` or `!=`.

@@ -47,6 +47,37 @@ test "the default machine has 8-byte pointers and is little-endian" with scenari
   })
 }
 
+const loop_file = """
+  struct Node \{ count: u16, next: *Node }
+  let head: Node
+  head.count == 7
+  head.next == &head
+  """
+
+test "2-byte pointers start at 0x1000, unless a base is given" with scenarios {
+  with_tool(() => {
+    map = """
+      4 bytes at 0x1000, 2-byte pointers, little-endian
+
+      offset  address  size  name        type   value
+           0   0x1000     4  head        Node
+           0   0x1000     2  head.count  u16    7
+           2   0x1002     2  head.next   *Node  &head
+
+      """
+    expect run_command("- --pointer-size 2", input: loop_file) == CommandResult { stdout: map }
+
+    too_high = "fixture: the image doesn't fit in the addresses from 0x10000 up\n"
+    expect run_command("- --pointer-size 2 --base 0x10000", input: loop_file)
+      == CommandResult { exit_code: 2, stderr: too_high }
+
+    too_large = "fixture: the image doesn't fit in the addresses from 0x1000 up\n"
+    expect run_command("- --pointer-size 2", input: "let a: [0xf000]u8").exit_code == 0
+    expect run_command("- --pointer-size 2", input: "let a: [0xf001]u8")
+      == CommandResult { exit_code: 2, stderr: too_large }
+  })
+}
+
 test "on drawn input, the printed map and the saved file agree with the facts" with scenarios {
   with_tool(
     () => for seed in 400..460 {

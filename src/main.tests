@@ -47,6 +47,28 @@ test "the default machine has 8-byte pointers and is little-endian" with scenari
   })
 }
 
+test "each option of the machine works whichever others are left out" with scenarios {
+  size = each(2, 4, 8)
+  size_option = if size == 8 { each("", "--pointer-size 8") } else { "--pointer-size {size}" }
+  usual_base: u64 = if size == 2 { 0x1000 } else { 0x10000 }
+  (base_option, base) = each(("", usual_base), ("--base 0x100", u64(0x100)))
+  (endian_option, endian) = each(("", "little"), ("--endian big", "big"))
+  with_tool(
+    () => for seed in 400..412 {
+      plan = plans.drawn(seed)
+      if plan.pointer_size != size { continue }
+      var world = worlds.World(plan, seed)
+      facts = List.filled_by(10, _ => world.true_fact())
+      write_file("layouts", plan.declarations)
+
+      machine = "{size_option} {base_option} {endian_option}"
+      result = run_command("layouts - -o image {machine}", input: worlds.texts(facts).join("\n"))
+      expect result.exit_code == 0 and result.stderr == ""
+      expect_map_matches(plan, facts, base, endian, result.stdout, read_file_bytes("image") else [])
+    }
+  )
+}
+
 const loop_file = """
   struct Node \{ count: u16, next: *Node }
   let head: Node

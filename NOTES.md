@@ -11,8 +11,6 @@
   own range. The alternative is to stop isolating after some work, and say so.
 - **Should `-o /dev/stdout` keep the map out of the image?** The map is printed straight after it,
   so a pipe gets both. The alternative is to refuse that, or to print the map to standard error.
-- **Should 2-byte pointers have their own default base?** 0x10000 is past their last address, so
-  `--pointer-size 2` is a mistake unless `--base` is given too.
 
 ## Rules that must always hold
 1. Every fact that I stated is true of the bytes that I get.

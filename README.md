@@ -37,9 +37,11 @@ Several files are read in order, and `-` is standard input:
       -:1: head.count < 3
       -:2: head.next == head
 
-`--base ADDRESS`, `--pointer-size 2|4|8` and `--endian little|big` describe the machine. Without
-`-o`, only the map is printed. It exits with 1 for a conflict, 2 for a mistake in the input or the
-options, 3 if it can't write, and 102 if memory runs out. The whole image is built in memory.
+`--base ADDRESS`, `--pointer-size 2|4|8` and `--endian little|big` describe the machine. The base
+is 0x10000 by default, or 0x1000 with 2-byte pointers. Without `-o`, only the map is printed.
+
+It exits with 1 for a conflict, 2 for a mistake in the input or the options, 3 if it can't write,
+and 102 if memory runs out. The whole image is built in memory.
 
 ## The input
 Each statement has its own line, which ends with LF, CR LF or CR, and `#` starts a comment. A name

@@ -26,9 +26,10 @@ claim never uses files except [files.read, save_image]
 
 // Builds a memory image in which all the facts in the files hold, and prints its map.
 data Options {
-  files: Files,                   // layouts and facts, or - for standard input
-  out: cli.File?,                 // where to write the image
-  base: Text = "0x10000",         // the address of the image's first byte
+  files: Files,    // layouts and facts, or - for standard input
+  out: cli.File?,  // where to write the image
+  // the address of the image's first byte (0x10000 by default, or 0x1000 with 2-byte pointers)
+  base: Text?,
   pointer_size: PointerSize = 8,  // 2, 4 or 8
   endian: ByteOrder = :little,    // the byte order
 }
@@ -48,6 +49,10 @@ table address_type(pointer_size: PointerSize) -> Integer {
   2    => :u16
   4    => :u32
   else => :u64
+}
+
+fn Options.base_text(self) -> Text {
+  @base else if @pointer_size == 2 { "0x1000" } else { "0x10000" }
 }
 
 // The ways that a run can fail. Each one holds the message for the user.
@@ -97,21 +102,21 @@ fn run(options: Options) {
 
   // The image is for the base and the byte order that were asked for, and is the one that's mapped.
   claim every build.build returned fixture {
-    fixture.image.base == parse_base(options.base) and fixture.image.order == options.endian
+    fixture.image.base == parse_base(options.base_text()) and fixture.image.order == options.endian
   }
 
   claim before memory_map.render(_, mapped) {
     last build.build returned fixture and identical(mapped, fixture)
   }
 
-  base = parse_base(options.base)
+  base = parse_base(options.base_text())
     else fail Failure.bad_input("--base must be a multiple of 8, and not 0")
   description = read_description(options)
   fixture = build.build(description, base, options.endian) catch e {
     fail match e {
       Clash(_) => Failure.conflict(conflict.isolate(description).report(description))
       TooLarge(_) =>
-        Failure.bad_input("the image doesn't fit in the addresses from {options.base} up")
+        Failure.bad_input("the image doesn't fit in the addresses from {options.base_text()} up")
     }
   }
 

@@ -45,6 +45,12 @@ cmp ring facts
 expect_exit 0 "$PROGRAM" - -o facts --base 0x100 --pointer-size 2 < ring
 cmp expected facts
 
+# An image that's sent to standard output comes alone.
+printf 'let a: u32\na == 0x41424344\n' > word
+printf DCBA > letters
+"$PROGRAM" word -o /dev/stdout 2> err | cmp letters -
+expect_text err 1094861636
+
 expect_exit 2 "$PROGRAM" missing
 expect_text err 'no such file or folder'
 

@@ -9,8 +9,6 @@
   So a conflict that's found at once can take minutes or more to show: with 257 `u8` ids that all
   differ, a ring of 20,000 `<` facts, or 16 or more ids that are a value short and each have their
   own range. The alternative is to stop isolating after some work, and say so.
-- **Should `-o /dev/stdout` keep the map out of the image?** The map is printed straight after it,
-  so a pipe gets both. The alternative is to refuse that, or to print the map to standard error.
 
 ## Rules that must always hold
 1. Every fact that I stated is true of the bytes that I get.
@@ -41,5 +39,7 @@
   in the input, and so is a type or an image of more than 2^48 bytes.
 - An image may not be saved over one of the inputs, even one that's redirected to standard input.
   A file that's piped in, as by `cat`, can't be recognized.
+- The map goes to standard error even if the image and standard output share only /dev/null. If
+  standard error leads to the image as well, as after `2>&1`, the map isn't kept out of it.
 - A record has at least one field, and an array at least one element.
 - If there are several conflicts, one is shown. A chained comparison counts as one fact.

@@ -38,7 +38,9 @@ Several files are read in order, and `-` is standard input:
       -:2: head.next == head
 
 `--base ADDRESS`, `--pointer-size 2|4|8` and `--endian little|big` describe the machine. The base
-is 0x10000 by default, or 0x1000 with 2-byte pointers. Without `-o`, only the map is printed.
+is 0x10000 by default, or 0x1000 with 2-byte pointers. Without `-o`, only the map is printed. If
+the image goes to the same file or pipe as standard output, as with `-o /dev/stdout`, the map goes
+to standard error.
 
 It exits with 1 for a conflict, 2 for a mistake in the input or the options, 3 if it can't write,
 and 102 if memory runs out. The whole image is built in memory.

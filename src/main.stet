@@ -1,6 +1,7 @@
 // The command: it reads the files, and then writes the image and its map, or shows a conflict.
 import cli
 import io
+import unix { Stderr }
 import ./build
 import ./conflict
 import ./description { Description }
@@ -88,8 +89,23 @@ fn is_read_from(input: cli.FileOrDash, file: cli.File) -> Bool {
   io.stat(file.path()) is some(found) and found.is_same_file(redirected)
 }
 
+fn is_standard_output(file: cli.File) -> Bool {
+  stdout = io.stat("/dev/stdout") else return false
+  io.stat(file.path()) is some(found) and found.is_same_file(stdout)
+}
+
 // A proof can't see what's passed to `add`, so this should stay too simple to be wrong.
 fn save_image(out: cli.File, bytes: [u8]) { io.save_or_print(out.path(), add => add(bytes)) }
+
+fn print_map(map: Str, is_stdout_taken: Bool) {
+  if not is_stdout_taken {
+    io.with_stdout(add => add(map)) catch e {
+      fail Failure.write_failed("the map is incomplete: {e}")
+    }
+  } else if Stderr.write(map) is :failed(_) {
+    fail Failure.write_failed("the map is incomplete: standard error can't be written")
+  }
+}
 
 fn run(options: Options) {
   // The image's file is touched only after an image has been built, and so checked.
@@ -121,13 +137,18 @@ fn run(options: Options) {
   }
 
   map = memory_map.render(description, fixture)
+  var is_stdout_taken = false
   if options.out is some(out) {
-    save_image(out, fixture.image.bytes) catch e { fail Failure.write_failed("{e}") }
+    {
+      // This has to be asked first, since saving gives the name a new file.
+      is_stdout_taken = is_standard_output(out)
+      save_image(out, fixture.image.bytes)
+    } catch e {
+      fail Failure.write_failed("{e}")
+    }
   }
 
-  io.with_stdout(add => add(map)) catch e {
-    fail Failure.write_failed("the map is incomplete: {e}")
-  }
+  print_map(map, is_stdout_taken)
 }
 
 fn main() -> u8 {

@@ -1,0 +1,54 @@
+#!/bin/sh
+# Input that's too hard still gets an answer. Each run should take under 10 seconds, and is given
+# longer here in case the machine is busy.
+set -eu
+
+fail() {
+  echo "$name: $*"
+  exit 1
+}
+
+# Runs the file $1 and expects one of the exit codes in $2, with no map and the old image kept.
+expect_refusal() {
+  name=$1
+  echo old > image
+  code=0
+  timeout 30 "$PROGRAM" "$name" -o image > out 2> err || code=$?
+  case " $2 " in *" $code "*) ;; *) fail "expected exit code $2, but got $code" ;; esac
+  [ ! -s out ] || fail 'it printed a map'
+  [ "$(cat image)" = old ] || fail 'it changed the image'
+  [ "$code" -ne 4 ] || [ "$(cat err)" = "$undecided" ] || fail "it said: $(cat err)"
+}
+
+undecided='fixture: undecided: no image and no conflict was found within the limit (--no-limit searches on)'
+
+# Says that the first $1 elements of x all differ.
+all_differ() {
+  awk -v n="$1" 'BEGIN { for (i = 0; i < n; i++) for (j = i + 1; j < n; j++) print "x[" i "] != x[" j "]" }'
+}
+
+# Prints $1 different ids, which have one value too few above a base that's free.
+ids_above_base() {
+  echo "let x: [$1]u32"
+  echo 'let base: u32'
+  awk -v n="$1" 'BEGIN { for (i = 0; i < n; i++) print "base <= x[" i "] < base + " n - 1 }'
+  all_differ "$1"
+}
+
+ids_above_base 11 > eleven_ids
+expect_refusal eleven_ids '1 4'
+
+# A Mycielski graph. It needs seven colors, but only a very long search shows that.
+awk 'BEGIN {
+  print "let c: [95]u8"
+  for (i = 0; i < 95; i++) print "c[" i "] < 6"
+  from[0] = 0; to[0] = 1; count = 1
+  for (n = 2; n < 95; n = 2 * n + 1) {
+    old = count
+    for (e = 0; e < old; e++) { from[count] = from[e]; to[count++] = n + to[e] }
+    for (e = 0; e < old; e++) { from[count] = to[e]; to[count++] = n + from[e] }
+    for (i = 0; i < n; i++) { from[count] = n + i; to[count++] = 2 * n }
+  }
+  for (e = 0; e < count; e++) print "c[" from[e] "] != c[" to[e] "]"
+}' > colors
+expect_refusal colors 4

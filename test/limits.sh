@@ -52,3 +52,24 @@ awk 'BEGIN {
   for (e = 0; e < count; e++) print "c[" from[e] "] != c[" to[e] "]"
 }' > colors
 expect_refusal colors 4
+
+# Drawn graphs that have too few colors, with each kind of rule that a search has to follow.
+for seed in 1 2 3; do
+  awk -v seed="$seed" '
+    function below(n) { state = (state * 16807) % 2147483647; return state % n }
+    BEGIN {
+      state = seed; n = 100 + 50 * seed
+      print "let c: [" n "]i32\nlet base: i32"
+      if (seed % 2) print "base == 0"
+      for (i = 0; i < n; i++) {
+        print "base <= c[" i "] < base + " 11 + seed
+        if (i > 0 && below(8) == 0) print "c[" below(i) "] <= c[" i "] + 8"
+        for (j = 0; j < i; j++) if (below(2)) print "c[" i "] != c[" j "]" (below(20) ? "" : " + 1")
+      }
+    }' > "drawn_$seed"
+  expect_refusal "drawn_$seed" '1 4'
+done
+
+# Many hard parts take no longer than a few.
+for copy in $(seq 40); do sed "s/c\[/c${copy}[/g; s/let c/let c$copy/" colors; done > many_graphs
+expect_refusal many_graphs 4

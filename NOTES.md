@@ -1,10 +1,6 @@
 # Notes
 
 ## Open questions about the spec
-- **Should a very hard search give up?** The spec gives no limit, so it runs until it has an answer,
-  and prints nothing meanwhile. Thirteen ids that all differ, each with `base <= id < base + 12` for
-  a field `base` that's free, are enough to keep it busy for a very long time. The alternative is a
-  limit on its work, and an exit code for "undecided".
 - **May a conflict show facts that aren't needed, to be shown sooner?** It's taken not to (rule 5).
   So a conflict that's found at once can take minutes or more to show: with 257 `u8` ids that all
   differ, a ring of 20,000 `<` facts, or 16 or more ids that are a value short and each have their
@@ -16,8 +12,9 @@
 3. Two objects share bytes only if my facts make them one, or place one inside the other.
 4. If my facts need two members of one union, I get a conflict and no image.
 5. I'm told of a conflict only if there is one, and every fact that's shown is needed for it.
-6. A run that ends in a conflict or a mistake leaves my files as they were.
+6. A run that ends in a conflict, a mistake or "undecided" leaves my files as they were.
 7. The map tells the truth about the image: where each object is, and what each field holds.
+8. The same input and options always give the same answer.
 
 ## Other rules
 - `a == b` on two records is refused. `&a == &b` and equal pointers merge them.
@@ -30,7 +27,7 @@
   null, the left one gets a new object, or the right one if the left has to be null. That isn't
   always the fewest objects possible.
 - A number starts at the value in its range that's nearest to zero, and moves only to satisfy
-  comparisons with other fields, or a `!=`. The same input always gives the same image.
+  comparisons with other fields, or a `!=`.
 - The range in the map includes both ends, and takes no account of `!=`.
 - `x + 1` is exact, and never wraps. A constant has at most 64 bits, and `010` is ten.
 - Objects are placed strictest alignment first, and otherwise in the order of their first mention,
@@ -42,4 +39,6 @@
 - The map goes to standard error even if the image and standard output share only /dev/null. If
   standard error leads to the image as well, as after `2>&1`, the map isn't kept out of it.
 - A record has at least one field, and an array at least one element.
+- After one group's search has given up, the other groups are still searched for a conflict. Each
+  search that gives up leaves a quarter of its limit to the next.
 - If there are several conflicts, one is shown. A chained comparison counts as one fact.

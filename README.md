@@ -43,7 +43,7 @@ the image goes to the same file or pipe as standard output, as with `-o /dev/std
 to standard error.
 
 It exits with 1 for a conflict, 2 for a mistake in the input or the options, 3 if it can't write,
-and 102 if memory runs out. The whole image is built in memory.
+4 if it's undecided, and 102 if memory runs out. The whole image is built in memory.
 
 ## The input
 Each statement has its own line, which ends with LF, CR LF or CR, and `#` starts a comment. A name
@@ -65,9 +65,22 @@ bit fields, packed records, floats or casts. A byte that no fact mentions is zer
 
 A list of 100,000 nodes with 500,000 facts builds in about 2 seconds. Isolating a conflict solves
 parts of the input again and again: 1.5 seconds among 50,000 facts, and 5 for a conflict that needs
-4,000. Many `!=` facts between fields with very few values can encode graph coloring, and a hard
-case of that takes exponential time. A few dozen ids that all differ and just fill their range are
-quick, even with some values reserved. NOTES.md lists the inputs that are known to be slow.
+4,000. A few dozen ids that all differ and just fill their range are quick, even with some values
+reserved.
+
+## The limits
+Many `!=` facts between fields with very few values can encode graph coloring, and a hard case of
+that takes exponential time. So the work is limited, unless you give `--no-limit`. It's counted and
+not timed, so the answer is the same on any machine, and the times here are only a guide.
+
+**The search** gives up after 2 or 3 seconds' worth. The run then exits with 4, prints no map and
+changes no file:
+
+    fixture: undecided: no image and no conflict was found within the limit (--no-limit searches on)
+
+Each group of fields that are compared with each other has that limit to itself. It starts at the
+group's first dead end, and a large group gets more. So input that's only large is built, however
+long that takes. But a hard group costs more to search if it's joined to a large one.
 
 ## How sure it is
 **Checked on every run, by a check that's proved.** The solver isn't proved. Before anything is

@@ -1,5 +1,6 @@
 // Narrows the ranges of variables that have to keep certain distances from each other.
 import graph { Graph }
+import ./budget { Budget }
 
 pub data Range { low: i128, high: i128 }
 
@@ -11,13 +12,13 @@ pub data Gap { lower: Size, upper: Size, least: i128 }
 
 // Returns the lowest and the highest value that each variable has in any solution, or none if there
 // is no solution. All of the lowest values together are a solution, and so are all of the highest.
-pub fn narrow(ranges: [Range], gaps: [Gap]) -> List<Range>? {
-  lows = try raise(ranges.map(range => range.low), gaps)
+pub fn narrow(ranges: [Range], gaps: [Gap], edit budget: Budget) -> List<Range>? {
+  lows = try raise(ranges.map(range => range.low), gaps, edit budget)
   if range_is_exceeded(ranges, lows) { return none }
 
   // The highest values are the lowest values of the same problem, seen in a mirror.
   mirrored = gaps.map(gap => Gap { ..gap, lower: gap.upper, upper: gap.lower })
-  negated_highs = try raise(ranges.map(range => -range.high), mirrored)
+  negated_highs = try raise(ranges.map(range => -range.high), mirrored, edit budget)
   List.filled_by(ranges.size, i => Range { low: lows[i], high: -negated_highs[i] })
 }
 
@@ -34,10 +35,12 @@ fn range_is_exceeded(ranges: [Range], values: [i128]) -> Bool {
 //
 // This is the Bellman-Ford algorithm. It sweeps both ways through a depth-first order, so a chain
 // of any length settles in a few sweeps.
-pub fn raise(take values: List<i128>, gaps: [Gap]) -> List<i128>? {
+pub fn raise(take values: List<i128>, gaps: [Gap], edit budget: Budget) -> List<i128>? {
+  budget.spend(:sort_rule, values.size + gaps.size)
   var sweep = in_depth_first_order(values.size, gaps)
   var raised_by: List<Size?> = List.filled(values.size, none)
   loop {
+    budget.spend(:sweep_rule, values.size + gaps.size)
     var has_changed = false
     for gap in sweep {
       needed = values[gap.lower] + gap.least

@@ -1,3 +1,8 @@
+fn narrowed_by(ranges: [Range], gaps: [Gap]) -> List<Range>? {
+  var budget = Budget.new(none)
+  narrow(ranges, gaps, edit budget)
+}
+
 type Variable = Int where 0 <= it < 4
 type Small = Int where -2 <= it <= 2
 
@@ -13,7 +18,7 @@ test "narrowed ranges are those that trying every value finds" (
     }
   }
 
-  narrowed = narrow(List.filled(4, Range { low: 0, high: 3 }), gaps)
+  narrowed = narrowed_by(List.filled(4, Range { low: 0, high: 3 }), gaps)
   expect (narrowed is none) == solutions.is_empty()
   for i, range in narrowed else [] {
     seen = solutions.map(values => values[i])
@@ -25,7 +30,7 @@ const any_u64 = Range { low: 0, high: 0xffff_ffff_ffff_ffff }
 
 test "a loop is found without counting through 64 bits" {
   gaps = [Gap { lower: 0, upper: 1, least: 1 }, Gap { lower: 1, upper: 0, least: 0 }]
-  expect narrow([any_u64, any_u64], gaps) is none
+  expect narrowed_by([any_u64, any_u64], gaps) is none
 }
 
 test "a long chain of exact steps is narrowed from both ends" {
@@ -36,7 +41,7 @@ test "a long chain of exact steps is narrowed from both ends" {
     gaps.push(Gap { lower: i, upper: i - 1, least: -1 })
   }
 
-  narrowed = narrow(List.filled(count, any_u64), gaps) else []
+  narrowed = narrowed_by(List.filled(count, any_u64), gaps) else []
   expect narrowed.first() == Range { low: 0, high: any_u64.high - (count - 1) }
   expect narrowed.last() == Range { ..any_u64, low: count - 1 }
 }

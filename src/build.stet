@@ -1,4 +1,5 @@
 // Turns facts into bytes.
+import ./budget { Budget, Undecided, usual_limit }
 import ./description { Description }
 import ./image { Base, Image }
 import ./integers { ByteOrder }
@@ -16,13 +17,18 @@ pub data Fixture {
   offsets: Map<PlaceId, Size>,
 }
 
-pub fn build(description: Description, base: Base, order: ByteOrder) -> Fixture
-    fails Clash | TooLarge {
+pub fn build(
+  description: Description,
+  base: Base,
+  order: ByteOrder,
+  limit: Int? = usual_limit,
+) -> Fixture fails Clash | Undecided | TooLarge {
   claim if succeeds { meaning.is_right(description, result.image) }
   claim if succeeds { result.image.base == base and result.image.order == order }
 
   layouts = description.layouts
-  solution = solve.solve(description, description.all_facts())
+  var budget = Budget.new(limit)
+  solution = solve.solve(description, description.all_facts(), edit budget)
   (offsets, size) = assign_offsets(layouts, solution.places)
   if i128(base) + size - 1 > layouts.address_type.highest { fail TooLarge {} }
 

@@ -1,7 +1,7 @@
 import random
 import ./conflict
 import ./dumps { Dump }
-import ./helpers { describe, describe_plan }
+import ./helpers { describe, describe_plan, distinct_ids, ids_above_base }
 import ./integers
 import ./plans
 import ./worlds
@@ -102,16 +102,6 @@ test "a pointer that can't be null also settles its difference from another" {
   expect image.bytes.load_le64(0) == 0 and image.bytes.size == 17
 }
 
-// Declares ids, and says that they all differ.
-fn distinct_ids(count: Size) -> Text {
-  var text = "let id: [{count}]u8\n"
-  for i in 0..count {
-    for j in i + 1..count { text.add("id[{i}] != id[{j}]\n") }
-  }
-
-  text
-}
-
 test "sixteen ids fill their range, though only the first may be 8" {
   var text = distinct_ids(16) + "id[0] < 16\n"
   for i in 1..16 { text.add("8 != id[{i}] < 16\n") }
@@ -174,4 +164,64 @@ test "ids that are a value short are shown as a conflict, however their ranges l
     expect image_of(text) fails Clash.no_values
     expect conflict.isolate(describe(text)).clash is :no_values
   }
+}
+
+fn build_within(limit: Int?, text: Str) -> List<u8> {
+  build(describe(text), 0x10, :little, limit).image.bytes
+}
+
+test "a search gives up at its limit, and goes on if that's higher or lifted" {
+  text = ids_above_base(7, 6)
+  expect build_within(1000, text) fails Undecided {}
+  expect build_within(each(usual_limit, none), text) fails Clash.no_values
+}
+
+test "a conflict is found beside a search that gives up" {
+  conflict = each("a < 3\na > 5", "a == 1\nb == 1\na != b", "a == b != a", "&a == &b != &a")
+  text = "{ids_above_base(11, 10)}let a: u8\nlet b: u8\n{conflict}"
+  expect build_within(1_000_000, text) fails Clash(_)
+}
+
+// Ids that fill their range, with one value reserved for the first. The search meets dead ends.
+fn tight_table(name: Str, count: Size) -> Text {
+  var text = distinct_ids(count) + "id[0] < {count}\n"
+  for i in 1..count { text.add("{count / 2} != id[{i}] < {count}\n") }
+  text.replace("id", name)
+}
+
+test "easy input is built at any size, even if the limit allows nothing" {
+  tables = List.filled_by(50, i => tight_table("t{i}", 16)).join("")
+
+  // Each decision moves the rest of this chain, so its work grows faster than its size.
+  links = List.filled_by(999, i => "x[{i}] <= x[{i + 1}] != x[{i}]\n")
+  chain = "let x: [1000]u16\n" + links.join("")
+
+  text = each(tables, tight_table("t", 100), chain + tight_table("t", 16))
+  expect build_within(0, text) == build_within(none, text)
+}
+
+// Gives ids above a base some drawn exceptions, which may or may not let them fit.
+test "a limit never changes an answer, and only withholds it" {
+  var undecided_count = 0, built_count = 0
+  for seed in 0..60 {
+    var rng = random.new(seed)
+    lines =
+      ids_above_base(7, 6).lines().filter(line => not line.contains("!=") or rng.below(30) > 0)
+    text = lines.join("\n")
+    limit = 1 << (3 * rng.below(12))
+    bytes = build_within(limit, text) catch e {
+      if e is Undecided(_) {
+        undecided_count += 1
+      } else {
+        expect build_within(none, text) fails Clash(_)
+      }
+
+      continue
+    }
+
+    expect bytes == build_within(none, text)
+    built_count += 1
+  }
+
+  expect undecided_count > 10 and built_count > 10 and undecided_count + built_count < 60
 }

@@ -1,4 +1,5 @@
 // Finds out which facts conflict, and says why.
+import ./budget { Budget }
 import ./description { Description }
 import ./layouts { Layouts }
 import ./places { Clash, Member }
@@ -15,7 +16,12 @@ pub fn isolate(description: Description) -> Conflict {
 }
 
 fn clash_in(description: Description, facts: [Size]) -> Clash? {
-  _ = solve.solve(description, facts) catch clash { return clash }
+  var budget = Budget.new(none)
+  _ = solve.solve(description, facts, edit budget) catch e {
+    Clash(clash) = e else panic("there's no limit")
+    return clash
+  }
+
   none
 }
 

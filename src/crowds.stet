@@ -2,6 +2,7 @@
 // one is short of values by trying them in every order, but a matching shows it at once.
 import graph { Network }
 import ./bounds { Range }
+import ./budget { Budget }
 import ./problem { Problem, Unequal }
 
 // The values that a variable has left: its range, without some that are in it.
@@ -36,27 +37,29 @@ pub fn Crowds.new(problem: Problem) -> Crowds {
 }
 
 // Does a little of the work. Returns false if none was left.
-pub fn Crowds.grow(edit self) -> Bool {
+pub fn Crowds.grow(edit self, edit budget: Budget) -> Bool {
   if @candidates.pop_front() is some(candidate) {
     if @growing.has(candidate) { return true }
     @work += @growing.size
-    if @growing.all(member => @must_differ(member, candidate)) { @admit(candidate) }
+    budget.spend(:compare_rival, @growing.size)
+    if @growing.all(member => @must_differ(member, candidate)) { @admit(candidate, edit budget) }
   } else if not @growing.is_empty() {
     crowd = replace(edit @growing, Set())
     if crowd.size > 2 { @found.push(crowd.into_list()) }
   } else {
     seed = @seeds.pop() else return false
     if @covered.has(seed) { return true }
-    @admit(seed.0)
-    @admit(seed.1)
+    @admit(seed.0, edit budget)
+    @admit(seed.1, edit budget)
   }
 
   true
 }
 
-fn Crowds.admit(edit self, member: Size) {
+fn Crowds.admit(edit self, member: Size, edit budget: Budget) {
   @growing.add(member)
   @work += @rivals[member].size
+  budget.spend(:queue_rival, @rivals[member].size)
 
   // Those with the fewest values are the likeliest to run short, so they're asked first.
   for rival in @rivals[member].keys().sorted_by(it => @ranges[it].high - @ranges[it].low) {
@@ -76,13 +79,13 @@ fn Crowds.must_differ(self, one: Size, other: Size) -> Bool {
     or @ranges[other].high < @ranges[one].low
 }
 
-pub fn Crowds.have_room(edit self, domains: [Domain]) -> Bool {
+pub fn Crowds.have_room(edit self, domains: [Domain], edit budget: Budget) -> Bool {
   @work += @found.sum(crowd => crowd.size * crowd.size)
-  @found.all(crowd => has_room(crowd, domains))
+  @found.all(crowd => has_room(crowd, domains, edit budget))
 }
 
 // Returns whether each member can have a value of its own.
-fn has_room(crowd: [Size], domains: [Domain]) -> Bool {
+fn has_room(crowd: [Size], domains: [Domain], edit budget: Budget) -> Bool {
   // A member with a value for everyone can choose last.
   cramped = crowd.filter(member => domains[member].count() < crowd.size)
 
@@ -97,6 +100,8 @@ fn has_room(crowd: [Size], domains: [Domain]) -> Bool {
     }
   }
 
+  budget.spend(:match_value, crowd.size + edges.size)
+  budget.spend(:match_crowd, 1)
   network = Network.undirected(cramped.size + value_nodes.size, edges)
     else panic("each edge is between two of the nodes")
   network.maximum_matching()[..cramped.size].all(partner => partner is not none)

@@ -11,6 +11,23 @@ pub fn describe(text: Str, address_type: Integer = :u64) -> Description {
   description
 }
 
+// Declares ids, and says that they all differ.
+pub fn distinct_ids(count: Size) -> Text {
+  var text = "let id: [{count}]u8\n"
+  for i in 0..count {
+    for j in i + 1..count { text.add("id[{i}] != id[{j}]\n") }
+  }
+
+  text
+}
+
+// The search can only see whether these fit by trying them in every order.
+pub fn ids_above_base(count: Size, value_count: Size) -> Text {
+  var text = distinct_ids(count) + "let base: u8\n"
+  for i in 0..count { text.add("base <= id[{i}] < base + {value_count}\n") }
+  text
+}
+
 // Parses some facts about a plan's objects, on its machine.
 pub fn describe_plan(plan: Plan, facts: [Text] = []) -> Description {
   address_type = Integer.from_name("u{8 * plan.pointer_size}") else panic("it's 2, 4 or 8")

@@ -2,6 +2,7 @@
 import cli
 import io
 import unix { Stderr }
+import ./budget { Undecided, usual_limit }
 import ./build
 import ./conflict
 import ./description { Description }
@@ -32,7 +33,8 @@ data Options {
   // the address of the image's first byte (0x10000 by default, or 0x1000 with 2-byte pointers)
   base: Text?,
   pointer_size: PointerSize = 8,  // 2, 4 or 8
-  endian: ByteOrder = :little,    // the byte order
+  endian: ByteOrder = :little,  // the byte order
+  no_limit: Bool,  // search for as long as it takes, and not for a few seconds' worth of work
 }
 
 Options is cli.Cli {
@@ -56,8 +58,11 @@ fn Options.base_text(self) -> Text {
   @base else if @pointer_size == 2 { "0x1000" } else { "0x10000" }
 }
 
-// The ways that a run can fail. Each one holds the message for the user.
-type Failure = conflict(Text) | bad_input(Text) | write_failed(Text)
+// The ways that a run can fail, with the message for the user where that varies.
+type Failure = conflict(Text) | bad_input(Text) | write_failed(Text) | undecided
+
+const undecided_message =
+  "undecided: no image and no conflict was found within the limit (--no-limit searches on)"
 
 fn parse_base(text: Str) -> Base? { Base.of(try tokens.parse_number(text)) }
 
@@ -112,8 +117,12 @@ fn run(options: Options) {
   claim before io.save_or_print(_, _) { build.build returned _ }
   claim never uses files except [files.read, io.save_or_print]
 
-  // A conflict or a mistake changes no file, and success means that the image was saved.
-  claim if fails Failure.conflict(_) or fails Failure.bad_input(_) { save_image never called }
+  // A conflict, a mistake or "undecided" changes no file, and success means that the image was
+  // saved.
+  claim if fails Failure.conflict(_) or fails Failure.bad_input(_) or fails Failure.undecided {
+    save_image never called
+  }
+
   claim if succeeds and options.out is some(out) { save_image(out) returned _ }
 
   // The image is for the base and the byte order that were asked for, and is the one that's mapped.
@@ -128,9 +137,11 @@ fn run(options: Options) {
   base = parse_base(options.base_text())
     else fail Failure.bad_input("--base must be a multiple of 8, and not 0")
   description = read_description(options)
-  fixture = build.build(description, base, options.endian) catch e {
+  limit: Int? = if options.no_limit { none } else { usual_limit }
+  fixture = build.build(description, base, options.endian, limit) catch e {
     fail match e {
       Clash(_) => Failure.conflict(conflict.isolate(description).report(description))
+      Undecided(_) => Failure.undecided
       TooLarge(_) =>
         Failure.bad_input("the image doesn't fit in the addresses from {options.base_text()} up")
     }
@@ -158,6 +169,7 @@ fn main() -> u8 {
       :conflict(text) => (u8(1), text)
       :bad_input(text) => (u8(2), text)
       :write_failed(text) => (u8(3), text)
+      :undecided => (u8(4), undecided_message)
     }
 
     io.print_error("fixture: {message}")

@@ -4,7 +4,7 @@ import server/scenarios {
   CommandResult, check_all_or_nothing, read_file, read_file_bytes, run_command, start_command,
   write_file,
 }
-import ./helpers { describe }
+import ./helpers { describe, ids_above_base }
 import ./map_reader { expect_map_matches }
 import ./plans
 import ./worlds
@@ -129,6 +129,18 @@ test "a conflict names each fact's file, and leaves the old image" with scenario
     expect run_command("layouts ring - -o image", input: "head.count == 1\nhead.next == null")
       == CommandResult { exit_code: 1, stderr }
     expect read_file("image") == "old"
+  })
+}
+
+test "--no-limit changes no answer that's within the limit" with scenarios {
+  with_tool(() => {
+    built = run_command("- --pointer-size 4 --no-limit", input: loop_file)
+    expect built == run_command("- --pointer-size 4", input: loop_file)
+    expect built.stdout.starts_with("8 bytes at 0x10000, 4-byte pointers")
+
+    refused = run_command("- --no-limit", input: ids_above_base(8, 7))
+    expect refused == run_command("-", input: ids_above_base(8, 7))
+    expect refused.exit_code == 1 and refused.stderr.starts_with("fixture: conflict: ")
   })
 }
 

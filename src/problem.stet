@@ -1,6 +1,7 @@
 // What the facts ask of numbers, once each field has become a variable.
 import graph { UnionFind }
 import ./bounds { Gap, Range }
+import ./budget { Budget }
 
 // Says that `left != right + offset`, for two variables.
 pub data Unequal { left: Size, right: Size, offset: i128 }
@@ -8,12 +9,14 @@ pub data Unequal { left: Size, right: Size, offset: i128 }
 // `ranges` has one for each variable, and has been narrowed by `gaps`.
 pub data Problem { ranges: List<Range>, gaps: List<Gap> = [], unequals: List<Unequal> = [] }
 
+pub fn Problem.size(self) -> Int { @ranges.size + @gaps.size + @unequals.size }
+
 // How far a search has come.
 pub type Outcome = solved(List<i128>) | impossible | unfinished
 
 // Returns values that keep every gap, and are as near to zero as those let them be.
-pub fn starting_values(ranges: [Range], gaps: [Gap]) -> List<i128> {
-  bounds.raise(ranges.map(range => range.nearest_zero()), gaps)
+pub fn starting_values(ranges: [Range], gaps: [Gap], edit budget: Budget) -> List<i128> {
+  bounds.raise(ranges.map(range => range.nearest_zero()), gaps, edit budget)
     else panic("the ranges were narrowed by these gaps")
 }
 

@@ -8,42 +8,73 @@
 // That's slow when there are few values to go round. So once it has met a dead end, it's raced
 // against the search in trials.stet, which does try values.
 import ./bounds { Gap, Range }
+import ./budget { Budget, Undecided }
 import ./problem { Outcome, Problem, Unequal }
 import ./trials { Trials }
 
-// `ranges` have to be narrowed by `gaps` already. Returns none if there's no solution.
-pub fn choose_values(ranges: [Range], gaps: [Gap], unequals: [Unequal]) -> List<i128>? {
-  // Most problems have no dead end.
-  var search = Search.new(ranges, gaps, unequals)
+// `ranges` have to be narrowed by `gaps` already. Returns none if there's no solution, and fails if
+// it can't tell within the budget.
+pub fn choose_values(
+  ranges: [Range],
+  gaps: [Gap],
+  unequals: [Unequal],
+  edit budget: Budget,
+) -> List<i128>? fails Undecided {
+  // Most problems have no dead end. Up to the first, each Unequal takes one decision at most.
+  var search = Search.new(ranges, gaps, unequals, edit budget)
   while not search.has_gone_back {
-    match search.step() {
+    match search.step(edit budget) {
       :solved(values) => return values
       :impossible => return none
       :unfinished => {}
     }
   }
 
-  var values = problem.starting_values(ranges, gaps)
+  var values = problem.starting_values(ranges, gaps, edit budget)
+  var is_undecided = false
   for piece in Problem { ranges, gaps, unequals }.pieces() {
-    found = try race(piece.problem)
-    for variable, number in piece.variables { values[variable] = found[number] }
+    match race(piece.problem, edit budget) {
+      :solved(found) => for variable, number in piece.variables { values[variable] = found[number] }
+      :impossible => return none
+      :unfinished => is_undecided = true  // A later piece may still be impossible.
+    }
   }
 
+  if is_undecided { fail Undecided {} }
   values
 }
 
 // Each way to search is quick on some problems that would take the other for ever. So they take
 // turns, by a count of their work and not by the clock, which keeps the answer the same each time.
-fn race(problem: Problem) -> List<i128>? {
-  var search = Search.new(problem.ranges, problem.gaps, problem.unequals)
-  var trials = Trials.new(problem)
+//
+// Size alone mustn't make it give up. So each piece has the whole limit, which only starts at its
+// first dead end, and leaves out the work that its size accounts for.
+fn race(problem: Problem, edit budget: Budget) -> Outcome {
+  var search = Search.new(problem.ranges, problem.gaps, problem.unequals, edit budget)
+  var trials = Trials.new(problem), spent_at_dead_end = budget.spent
+  allowance = allowance_for(problem)
   loop {
-    match if search.work <= trials.work() { search.step() } else { trials.step() } {
-      :solved(values) => return values
-      :impossible => return none
-      :unfinished => {}
+    is_search_next = search.work <= trials.work()
+    outcome = if is_search_next { search.step(edit budget) } else { trials.step(edit budget) }
+    if outcome is not :unfinished { return outcome }
+
+    if not search.has_gone_back {
+      spent_at_dead_end = budget.spent
+    } else if not budget.allows_search(budget.spent - spent_at_dead_end - allowance) {
+      budget.give_up_search()
+      return :unfinished
     }
   }
+}
+
+// About what it costs to take a rule through a round of trials, and the other search's turn.
+const pass_cost = 50
+
+// Allows a hundred passes through the problem, and more if its variables have many rivals. Ids that
+// all differ take a pass or two for each id, even if no guess is wrong.
+fn allowance_for(problem: Problem) -> Int {
+  passes = 100 + 4 * problem.unequals.size / problem.ranges.size
+  passes * problem.size() * pass_cost
 }
 
 // Positions in Search.decisions. The gaps of those decisions can't all be kept.
@@ -78,11 +109,12 @@ type Search {
   work: Int = 0,  // about how many rules it has looked at
 }
 
-fn Search.new(ranges: [Range], gaps: [Gap], unequals: [Unequal]) -> Search {
+fn Search.new(ranges: [Range], gaps: [Gap], unequals: [Unequal], edit budget: Budget) -> Search {
+  budget.spend(:index_rule, ranges.size + gaps.size + unequals.size)
   count = ranges.size
   var search = Search {
     ranges,
-    values: problem.starting_values(ranges, gaps),
+    values: problem.starting_values(ranges, gaps, edit budget),
     ceilings: ranges.map(range => Ceiling { value: range.high }),
     links_by_lower: List.filled(count, []),
     links_by_upper: List.filled(count, []),
@@ -107,14 +139,14 @@ fn Search.add_link(edit self, link: Link) {
   @links_by_upper[link.gap.upper].push(link)
 }
 
-fn Search.step(edit self) -> Outcome {
-  unequal = @next_violation() else return :solved(@values)
-  if @separate(unequal) { :unfinished } else { :impossible }
+fn Search.step(edit self, edit budget: Budget) -> Outcome {
+  unequal = @next_violation(edit budget) else return :solved(@values)
+  if @separate(unequal, edit budget) { :unfinished } else { :impossible }
 }
 
 // It stays with one variable until that has no violations, and `separate` prefers to move the
 // other. So, as in greedy graph coloring, variables that needn't differ keep sharing a value.
-fn Search.next_violation(edit self) -> Unequal? {
+fn Search.next_violation(edit self, edit budget: Budget) -> Unequal? {
   loop {
     while @checking.last() is some(unequal) {
       if @values[unequal.left] == @values[unequal.right] + unequal.offset { return unequal }
@@ -124,19 +156,20 @@ fn Search.next_violation(edit self) -> Unequal? {
     variable = try @unchecked.next()
     @checking.extend(@unequals_of[variable])
     @work += @checking.size
+    budget.spend(:check_unequal, @checking.size)
   }
 }
 
 // Decides which side is the greater. Returns false if that shows that there's no solution.
-fn Search.separate(edit self, unequal: Unequal) -> Bool {
+fn Search.separate(edit self, unequal: Unequal, edit budget: Budget) -> Bool {
   Unequal { left, right, offset } = unequal
   var first = Gap { lower: right, upper: left, least: offset + 1 }
   var second = Gap { lower: left, upper: right, least: 1 - offset }
   if @headroom(right) >= @headroom(left) { swap(edit first, edit second) }
 
   @decisions.push(Decision { gap: first, untried: second, trail_size: @trail.size })
-  while @apply_last_decision() is some(blame) {
-    if not @backjump(blame) { return false }
+  while @apply_last_decision(edit budget) is some(blame) {
+    if not @backjump(blame, edit budget) { return false }
   }
 
   true
@@ -145,11 +178,14 @@ fn Search.separate(edit self, unequal: Unequal) -> Bool {
 fn Search.headroom(self, variable: Size) -> i128 { @ceilings[variable].value - @values[variable] }
 
 // Returns the decisions to blame if the gap can't be kept.
-fn Search.apply_last_decision(edit self) -> Blame? {
+fn Search.apply_last_decision(edit self, edit budget: Budget) -> Blame? {
+  budget.spend(:decide, 1)
   last = @decisions.size - 1
   link = Link { gap: @decisions[last].gap, decision: last }
   @add_link(link)
-  if @lower_ceilings(link) is some(stuck) { return @blame_for(stuck, last) }
+  if @lower_ceilings(link, edit budget) is some(stuck) {
+    return @blame_for(stuck, last, edit budget)
+  }
 
   // The ceilings are a solution, and the lesser of two solutions is one too. So this keeps the
   // older gaps, and nothing that's raised afterwards can pass its ceiling.
@@ -160,19 +196,21 @@ fn Search.apply_last_decision(edit self) -> Blame? {
     }
   }
 
-  @raise_values(link)
+  @raise_values(link, edit budget)
   none
 }
 
 // Returns a variable that's left with no value, or whose ceiling would fall for ever.
-fn Search.lower_ceilings(edit self, added: Link) -> Size? {
+fn Search.lower_ceilings(edit self, added: Link, edit budget: Budget) -> Size? {
   @pending.push_back(added)
   while @pending.pop_front() is some(link) {
     @work += 1
+    budget.spend(:follow_link, 1)
     Gap { lower, upper, least } = link.gap
     limit = @ceilings[upper].value - least
     if @ceilings[lower].value <= limit { continue }
 
+    budget.spend(:move_value, 1)
     @trail.push((lower, replace(edit @ceilings[lower], Ceiling { value: limit, cause: link })))
     if lower == added.gap.upper or limit < @ranges[lower].low {
       @pending.clear()
@@ -185,14 +223,16 @@ fn Search.lower_ceilings(edit self, added: Link) -> Size? {
   none
 }
 
-fn Search.raise_values(edit self, added: Link) {
+fn Search.raise_values(edit self, added: Link, edit budget: Budget) {
   @pending.push_back(added)
   while @pending.pop_front() is some(link) {
     @work += 1
+    budget.spend(:follow_link, 1)
     Gap { lower, upper, least } = link.gap
     needed = @values[lower] + least
     if @values[upper] >= needed { continue }
 
+    budget.spend(:move_value, 1)
     @values[upper] = needed
     @unchecked.add(upper)
     for next in @links_by_lower[upper] { @pending.push_back(next) }
@@ -200,9 +240,10 @@ fn Search.raise_values(edit self, added: Link) {
 }
 
 // Follows the links that lowered a ceiling. They either end, or loop through the last decision.
-fn Search.blame_for(self, stuck: Size, last: Size) -> Blame {
+fn Search.blame_for(self, stuck: Size, last: Size, edit budget: Budget) -> Blame {
   var blame = Set<Size>(), variable = stuck
   while @ceilings[variable].cause is some(link) {
+    budget.spend(:trace_blame, 1)
     if link.decision == last and blame.has(last) { break }
     if link.decision is some(decision) { blame.add(decision) }
     variable = link.gap.upper
@@ -213,7 +254,7 @@ fn Search.blame_for(self, stuck: Size, last: Size) -> Blame {
 
 // Takes decisions back until it finds one that's to blame and has a way left to try, and turns that
 // one round. Returns false if there's none.
-fn Search.backjump(edit self, take blame: Blame) -> Bool {
+fn Search.backjump(edit self, take blame: Blame, edit budget: Budget) -> Bool {
   @has_gone_back = true
   while @decisions.pop() is some(decision) {
     @undo(decision)
@@ -223,6 +264,7 @@ fn Search.backjump(edit self, take blame: Blame) -> Bool {
       return true
     }
 
+    budget.spend(:trace_blame, decision.blame.size)
     blame.add_all(decision.blame)
   }
 

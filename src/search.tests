@@ -1,7 +1,15 @@
 import random
+import ./budget { usual_limit }
 
-fn solve(ranges: [Range], gaps: [Gap], unequals: [Unequal]) -> List<i128>? {
-  choose_values(try bounds.narrow(ranges, gaps), gaps, unequals)
+fn solve(
+  ranges: [Range],
+  gaps: [Gap],
+  unequals: [Unequal],
+  limit: Int? = usual_limit,
+) -> List<i128>? {
+  var budget = Budget.new(limit)
+  narrowed = try bounds.narrow(ranges, gaps, edit budget)
+  choose_values(narrowed, gaps, unequals, edit budget)
 }
 
 // Looks only at the variables that have values so far.
@@ -34,10 +42,15 @@ type Method = race | decisions_alone | trials_alone
 fn solve_by(method: Method, ranges: [Range], gaps: [Gap], unequals: [Unequal]) -> List<i128>? {
   if method is :race { return solve(ranges, gaps, unequals) }
 
-  whole = Problem { ranges: try bounds.narrow(ranges, gaps), gaps, unequals }
-  var search = Search.new(whole.ranges, gaps, unequals), trials = Trials.new(whole)
+  var budget = Budget.new(none)
+  whole = Problem { ranges: try bounds.narrow(ranges, gaps, edit budget), gaps, unequals }
+  var search = Search.new(whole.ranges, gaps, unequals, edit budget), trials = Trials.new(whole)
   loop {
-    match if method is :trials_alone { trials.step() } else { search.step() } {
+    match if method is :trials_alone {
+      trials.step(edit budget)
+    } else {
+      search.step(edit budget)
+    } {
       :solved(values) => return values
       :impossible => return none
       :unfinished => {}

@@ -1,6 +1,7 @@
 // Decides whether some facts can all hold. If they can, it gives the places that they need, and a
 // value for each number among them.
 import ./bounds { Gap, Range }
+import ./budget { Budget, Undecided }
 import ./description { Description, Number, Relation }
 import ./layouts { Layouts }
 import ./places { Clash, PlaceId, Places }
@@ -16,7 +17,8 @@ pub data Solution { places: Places, numbers: Map<PlaceId, Choice> }
 type Term { place: PlaceId?, constant: i128 }
 
 // `chosen` has positions in Description.facts.
-pub fn solve(description: Description, chosen: [Size]) -> Solution fails Clash {
+pub fn solve(description: Description, chosen: [Size], edit budget: Budget) -> Solution
+    fails Clash | Undecided {
   layouts = description.layouts
   var places = Places.new(description)
   var differences = List<(PlaceId?, PlaceId?)>(), relations = List<(Term, Relation, Term)>()
@@ -46,7 +48,7 @@ pub fn solve(description: Description, chosen: [Size]) -> Solution fails Clash {
   differences.sort_by(((left, right)) => left is not none and right is not none)
   for (left, right) in differences { places.make_different(left, right) }
 
-  numbers = choose_numbers(layouts, places, relations)
+  numbers = choose_numbers(layouts, places, relations, edit budget)
   Solution { places, numbers }
 }
 
@@ -60,6 +62,7 @@ fn choose_numbers(
   layouts: Layouts,
   places: Places,
   relations: [(Term, Relation, Term)],
+  edit budget: Budget,
 ) -> Map<PlaceId, Choice> {
   var system = System {}
   for (left, relation, right) in relations {
@@ -68,8 +71,9 @@ fn choose_numbers(
     system.relate(first, relation, second, right.constant - left.constant)
   }
 
-  ranges = bounds.narrow(system.ranges, system.gaps) else fail Clash.no_values
-  values = search.choose_values(ranges, system.gaps, system.unequals) else fail Clash.no_values
+  ranges = bounds.narrow(system.ranges, system.gaps, edit budget) else fail Clash.no_values
+  values = search.choose_values(ranges, system.gaps, system.unequals, edit budget)
+    else fail Clash.no_values
 
   var numbers = Map<PlaceId, Choice>()
   for place, variable in system.variables {

@@ -10,7 +10,8 @@ const declarations = """
 // Lists each number that the facts mention, as "value in low..high".
 fn numbers_for(facts: Str) -> List<Text> {
   description = describe(declarations + facts)
-  solution = solve(description, description.all_facts())
+  var budget = Budget.new(none)
+  solution = solve(description, description.all_facts(), edit budget)
   solution.numbers.map((_, choice) => "{choice.value} in {choice.range.low}..{choice.range.high}")
 }
 

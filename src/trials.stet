@@ -1,6 +1,7 @@
 // Solves a problem by trying values, as one would a sudoku. It fixes the variable that has the
 // fewest left, works out what that leaves for the others, and goes back if it's not enough.
 import ./bounds { Range }
+import ./budget { Budget }
 import ./crowds { Crowds, Domain }
 import ./problem { Outcome, Problem, Unequal }
 
@@ -28,28 +29,27 @@ pub fn Trials.new(problem: Problem) -> Trials {
 }
 
 // Returns about how many rules it has looked at.
-pub fn Trials.work(self) -> Int {
-  @crowds.work + @rounds * (@ranges.size + @problem.gaps.size + @problem.unequals.size)
-}
+pub fn Trials.work(self) -> Int { @crowds.work + @rounds * @problem.size() }
 
 // A step is kept short, so that the other search gets its turn.
-pub fn Trials.step(edit self) -> Outcome {
-  if @crowds.grow() { return :unfinished }
+pub fn Trials.step(edit self, edit budget: Budget) -> Outcome {
+  if @crowds.grow(edit budget) { return :unfinished }
 
   @rounds += 1
-  ranges = bounds.narrow(@ranges, @problem.gaps) else return @try_next()
+  ranges = bounds.narrow(@ranges, @problem.gaps, edit budget) else return @try_next()
   domains = domains_in(ranges, @problem.unequals)
+  budget.spend(:trim_domain, @problem.unequals.size)
   if domains.any(domain => domain.count() == 0) { return @try_next() }
 
   // What one round rules out may rule out more.
   trail_size = @trail.size
   for variable, domain in domains { @change(variable, trimmed(domain)) }
   if @trail.size > trail_size { return :unfinished }
-  if not @crowds.have_room(domains) { return @try_next() }
+  if not @crowds.have_room(domains, edit budget) { return @try_next() }
 
   open = @contested.filter(variable => not @ranges[variable].is_single())
   variable = open.min_by(it => domains[it].count())
-    else return :solved(problem.starting_values(@ranges, @problem.gaps))
+    else return :solved(problem.starting_values(@ranges, @problem.gaps, edit budget))
   @split(variable)
   @try_next()
 }

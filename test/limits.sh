@@ -53,6 +53,11 @@ awk 'BEGIN {
 }' > colors
 expect_refusal colors 4
 
+# With --no-limit, that search outlasts all of the runs below.
+timeout 150 "$PROGRAM" colors --no-limit > unlimited 2>&1 &
+unlimited=$!
+trap 'kill $unlimited' EXIT
+
 # Drawn graphs that have too few colors, with each kind of rule that a search has to follow.
 for seed in 1 2 3; do
   awk -v seed="$seed" '
@@ -73,3 +78,6 @@ done
 # Many hard parts take no longer than a few.
 for copy in $(seq 40); do sed "s/c\[/c${copy}[/g; s/let c/let c$copy/" colors; done > many_graphs
 expect_refusal many_graphs 4
+
+name=--no-limit
+[ ! -s unlimited ] || fail "it said: $(cat unlimited)"

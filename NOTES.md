@@ -1,20 +1,20 @@
 # Notes
 
 ## Open questions about the spec
-- **May a conflict show facts that aren't needed, to be shown sooner?** It's taken not to (rule 5).
-  So a conflict that's found at once can take minutes or more to show: with 257 `u8` ids that all
-  differ, a ring of 20,000 `<` facts, or 16 or more ids that are a value short and each have their
-  own range. The alternative is to stop isolating after some work, and say so.
+None.
 
 ## Rules that must always hold
 1. Every fact that I stated is true of the bytes that I get.
 2. Every object is aligned, and the image wastes no bytes between objects.
 3. Two objects share bytes only if my facts make them one, or place one inside the other.
 4. If my facts need two members of one union, I get a conflict and no image.
-5. I'm told of a conflict only if there is one, and every fact that's shown is needed for it.
+5. I'm told of a conflict only if there is one, and the facts shown can't hold together. Each is
+   needed, unless the message says that some may not be.
 6. A run that ends in a conflict, a mistake or "undecided" leaves my files as they were.
 7. The map tells the truth about the image: where each object is, and what each field holds.
 8. The same input and options always give the same answer.
+9. A run that knows there's a conflict never says "undecided", and size alone never makes input
+   undecided.
 
 ## Other rules
 - `a == b` on two records is refused. `&a == &b` and equal pointers merge them.
@@ -40,5 +40,5 @@
   standard error leads to the image as well, as after `2>&1`, the map isn't kept out of it.
 - A record has at least one field, and an array at least one element.
 - After one group's search has given up, the other groups are still searched for a conflict. Each
-  search that gives up leaves a quarter of its limit to the next.
+  search that gives up leaves an eighth of its limit to the next.
 - If there are several conflicts, one is shown. A chained comparison counts as one fact.

@@ -64,9 +64,8 @@ Records are laid out as in C, with each integer and pointer aligned to its own s
 bit fields, packed records, floats or casts. A byte that no fact mentions is zero.
 
 A list of 100,000 nodes with 500,000 facts builds in about 2 seconds. Isolating a conflict solves
-parts of the input again and again: 1.5 seconds among 50,000 facts, and 5 for a conflict that needs
-4,000. A few dozen ids that all differ and just fill their range are quick, even with some values
-reserved.
+parts of the input again and again, which takes a second or so among 50,000 facts. A few dozen ids
+that all differ and just fill their range are quick, even with some values reserved.
 
 ## The limits
 Many `!=` facts between fields with very few values can encode graph coloring, and a hard case of
@@ -80,7 +79,14 @@ changes no file:
 
 Each group of fields that are compared with each other has that limit to itself. It starts at the
 group's first dead end, and a large group gets more. So input that's only large is built, however
-long that takes. But a hard group costs more to search if it's joined to a large one.
+long that takes. But a hard group costs more to search if it's joined to a large one, and may be
+undecided there though it's built by itself.
+
+**Leaving out the facts that a conflict doesn't need** stops after about 3 seconds' worth, or more if
+there are over 100,000 facts. If it's cut short, or can't tell whether a fact is needed, the conflict
+is shown with the facts that remain, which still can't hold together. It exits with 1, and ends with:
+
+    fixture: some of these facts may not be needed (--no-limit finds out)
 
 ## How sure it is
 **Checked on every run, by a check that's proved.** The solver isn't proved. Before anything is

@@ -6,34 +6,44 @@ pub data Undecided {}
 
 // The costs were fitted to measured times, at about a nanosecond for each unit. They have to stay
 // in proportion to those, or a limit would come too soon for some input and too late for other
-// input. So every loop that a search repeats has to be counted.
-pub table Task  | cost: Int {
-  sort_rule     | 11  // in bounds.stet
-  sweep_rule    | 4
-  index_rule    | 45  // in search.stet
-  check_unequal | 3
-  decide        | 90
-  follow_link   | 5
-  move_value    | 32
-  trace_blame   | 6
-  trim_domain   | 8  // in trials.stet
-  compare_rival | 4  // in crowds.stet
-  queue_rival   | 10
-  match_crowd   | 600
-  match_value   | 12
+// input. So every loop in solving has to be counted.
+pub table Task    | cost: Int {
+  name_object     | 8  // in solve.stet
+  read_comparison | 22
+  follow_step     | 5
+  make_place      | 22
+  sort_rule       | 11  // in bounds.stet
+  sweep_rule      | 4
+  index_rule      | 45  // in search.stet
+  check_unequal   | 3
+  decide          | 90
+  follow_link     | 5
+  move_value      | 32
+  trace_blame     | 6
+  trim_domain     | 8  // in trials.stet
+  compare_rival   | 4  // in crowds.stet
+  queue_rival     | 10
+  match_crowd     | 600
+  match_value     | 12
 }
 
 // This is well over a second's work and well under ten, on any input that has been measured.
-pub const usual_limit = 2_500_000_000
+pub const usual_limit = 2_200_000_000
 
+// A limit that's none is lifted.
 pub type Budget {
-  search_limit: Int?,  // for the next search, or none if it's lifted
+  search_limit: Int?,  // for the next search
+  total_limit: Int?,   // for all that's spent
   pub readonly spent: Int = 0,
 }
 
-pub fn Budget.new(search_limit: Int?) -> Budget { Budget { search_limit } }
+pub fn Budget.new(search_limit: Int?, total_limit: Int? = none) -> Budget {
+  Budget { search_limit, total_limit }
+}
 
 pub fn Budget.spend(edit self, task: Task, count: Int) { @spent += task.cost * count }
+
+pub fn Budget.is_used_up(self) -> Bool { @total_limit is some(limit) and @spent >= limit }
 
 pub fn Budget.allows_search(self, work: Int) -> Bool {
   limit = @search_limit else return true
@@ -41,4 +51,4 @@ pub fn Budget.allows_search(self, work: Int) -> Bool {
 }
 
 // Later searches get less, so that any number that give up take little longer than the first.
-pub fn Budget.give_up_search(edit self) { @search_limit = @search_limit.map(limit => limit / 4) }
+pub fn Budget.give_up_search(edit self) { @search_limit = @search_limit.map(limit => limit / 8) }

@@ -162,7 +162,8 @@ test "ids that are a value short are shown as a conflict, however their ranges l
     }
 
     expect image_of(text) fails Clash.no_values
-    expect conflict.isolate(describe(text)).clash is :no_values
+    found = conflict.isolate(describe(text))
+    expect found.clash is :no_values and found.is_minimal
   }
 }
 

@@ -1,44 +1,88 @@
 // Finds out which facts conflict, and says why.
-import ./budget { Budget }
+import ./budget { Budget, Undecided, usual_limit }
 import ./description { Description }
 import ./layouts { Layouts }
 import ./places { Clash, Member }
 import ./solve
 
-// `facts` has positions in Description.facts, in order. Without any one of them, the rest can hold.
-pub data Conflict { facts: List<Size>, clash: Clash }
+// `facts` has positions in Description.facts, in order, and they can't all hold. If it's minimal,
+// then without any one of them, the rest can.
+pub data Conflict { facts: List<Size>, clash: Clash, is_minimal: Bool }
 
-// Call this only if the description's facts conflict.
-pub fn isolate(description: Description) -> Conflict {
-  facts = needed_among(description, [], description.all_facts()).sorted()
-  clash = clash_in(description, facts) else panic("the facts that were kept still conflict")
-  Conflict { facts, clash }
+// About what it costs to solve a fact 100 times, which is enough to find a few among any number.
+const allowance_per_fact = 25_000
+
+// Call this only if the description's facts conflict. `limit` is for one search, or none if the
+// work isn't limited.
+pub fn isolate(description: Description, limit: Int? = usual_limit) -> Conflict {
+  // The extra quarter leaves some for the other trials, even if searches give up.
+  total_limit = limit.map(one => max(one + one / 4, allowance_per_fact * description.facts.size))
+  isolate_within(description, Budget.new(limit, total_limit))
 }
 
-fn clash_in(description: Description, facts: [Size]) -> Clash? {
-  var budget = Budget.new(none)
-  _ = solve.solve(description, facts, edit budget) catch e {
-    Clash(clash) = e else panic("there's no limit")
-    return clash
+fn isolate_within(description: Description, take budget: Budget) -> Conflict {
+  var isolation = Isolation { description, budget }
+  var facts = description.all_facts()
+  loop {
+    isolation.is_sure = true
+    count_before = facts.size
+    facts = isolation.needed_among([], facts).sorted()
+
+    // What made a trial too hard may have been left out since, so it's worth another pass.
+    if isolation.is_sure or facts.size == count_before { break }
   }
 
-  none
+  Conflict { facts, clash: clash_in(description, facts), is_minimal: isolation.is_sure }
 }
 
-// `kept` can hold by itself, but not with all of `candidates`. Returns just those candidates that
-// it takes to cause a conflict. Halving them (QuickXplain) takes few trials if few are needed.
-fn needed_among(description: Description, kept: [Size], candidates: [Size]) -> List<Size> {
-  if candidates.size <= 1 { return candidates }
+// These facts are known to conflict. Only numbers take a search, so that needn't be repeated.
+fn clash_in(description: Description, facts: [Size]) -> Clash {
+  var nothing = Budget.new(0, total_limit: 0)
+  _ = solve.solve(description, facts, edit nothing) catch e {
+    return match e {
+      Clash(clash) => clash
+      Undecided(_) => :no_values
+    }
+  }
+
+  panic("the facts that were kept still conflict")
+}
+
+type Isolation {
+  description: read Description,
+  budget: Budget,
+  is_sure: Bool = true,  // until a trial is undecided, or has to be skipped
+}
+
+// Facts are only left out on this function's word, so those that remain always conflict.
+fn Isolation.is_known_conflict(edit self, facts: [Size]) -> Bool {
+  if @must_stop() { return false }
+  _ = solve.solve(@description, facts, edit @budget) catch e {
+    if e is Clash(_) { return true }
+    @is_sure = false
+    return false
+  }
+
+  false
+}
+
+fn Isolation.must_stop(edit self) -> Bool {
+  if @budget.is_used_up() { @is_sure = false }
+  @budget.is_used_up()
+}
+
+// `kept` isn't known to conflict by itself, but does with all of `candidates`. Returns just those
+// candidates that it takes. Halving them (QuickXplain) takes few trials if few are needed.
+fn Isolation.needed_among(edit self, kept: [Size], candidates: [Size]) -> List<Size> {
+  if candidates.size <= 1 or @must_stop() { return candidates }
 
   early = candidates[..candidates.size / 2]
   late = candidates[candidates.size / 2..]
-  if clash_in(description, kept + early) is not none {
-    return needed_among(description, kept, early)
-  }
+  if @is_known_conflict(kept + early) { return @needed_among(kept, early) }
 
-  needed_late = needed_among(description, kept + early, late)
-  if clash_in(description, kept + needed_late) is not none { return needed_late }
-  needed_among(description, kept + needed_late, early) + needed_late
+  needed_late = @needed_among(kept + early, late)
+  if @is_known_conflict(kept + needed_late) { return needed_late }
+  @needed_among(kept + needed_late, early) + needed_late
 }
 
 pub fn Conflict.report(self, description: Description) -> Text {
@@ -46,6 +90,10 @@ pub fn Conflict.report(self, description: Description) -> Text {
   for position in @facts {
     fact = description.facts[position]
     lines.push("  {fact.file}:{fact.line}: {fact.text}")
+  }
+
+  if not @is_minimal {
+    lines.push("fixture: some of these facts may not be needed (--no-limit finds out)")
   }
 
   lines.join("\n")

@@ -1,5 +1,5 @@
 import ./build
-import ./helpers { describe_plan }
+import ./helpers { describe, describe_plan, distinct_ids, ids_above_base }
 import ./judge
 import ./plans { Plan }
 import ./worlds { Statement, World }
@@ -54,6 +54,7 @@ fn judged_conflict(plan: Plan, facts: [Statement]) -> Conflict? {
   if is_possible { return none }
 
   conflict = isolate(describe_plan(plan, worlds.texts(facts)))
+  expect conflict.is_minimal
   shown = conflict.facts.map(i => facts[i])
   expect not can_build(plan, shown)
   expect judge.verdict(plan, shown)
@@ -113,4 +114,72 @@ test "one false fact among true ones is built, or shown with none to spare" {
     and clashes.has(:same_and_different)
   expect clashes.any(clash => clash is :two_containers(_, _))
   expect clashes.any(clash => clash is :union_members(_, _))
+}
+
+test "wherever it's cut short, the facts shown conflict, and are all needed unless it says not" {
+  var cut_short_count = 0, part_way_count = 0
+  for seed in 0..300 {
+    plan = plans.for_seed(seed)
+    var world = World(plan, seed)
+    var facts = List.filled_by(10 + seed % 40, _ => world.true_fact())
+    edit changed = facts[seed % facts.size]
+    changed.symbol = opposite(changed.symbol)
+    minimal = judged_conflict(plan, facts) else continue
+
+    description = describe_plan(plan, worlds.texts(facts))
+    for power in 0..18 {
+      conflict = isolate_within(description, Budget.new(0, total_limit: (1 << power) - 1))
+      expect judge.verdict(plan, conflict.facts.map(i => facts[i]))
+        == if conflict.clash is :no_values { :no_such_numbers } else { :no_such_objects }
+      if conflict.is_minimal {
+        expect conflict == minimal
+      } else {
+        cut_short_count += 1
+        if conflict.facts.size < facts.size { part_way_count += 1 }
+      }
+    }
+  }
+
+  expect cut_short_count > 1000 and part_way_count > 200
+}
+
+test "a conflict that's cut short says so in its last line" {
+  description = describe("let a: u8\na < 3\na != 1\na > 5")
+  expect isolate_within(description, Budget.new(0, total_limit: 0)).report(description) == """
+    conflict: no numbers that fit the fields' types can meet these facts
+      in:2: a < 3
+      in:3: a != 1
+      in:4: a > 5
+    fixture: some of these facts may not be needed (--no-limit finds out)
+    """
+}
+
+// The first 28 facts conflict by themselves, but only a search shows that.
+test "a fact is kept if a search can't tell whether it's needed" {
+  description = describe(ids_above_base(7, 6) + "base < 100")
+  expect isolate(description, none)
+    == Conflict { facts: description.all_facts()[..28], clash: :no_values, is_minimal: true }
+  expect isolate_within(description, Budget.new(0))
+    == Conflict { facts: description.all_facts(), clash: :no_values, is_minimal: false }
+}
+
+test "a plain conflict is still isolated beside facts that are too hard to search" {
+  hard = ids_above_base(11, 10)
+  description = describe(each("let a: u8\n{hard}a < 3\na > 5", "let a: u8\na < 3\n{hard}a > 5"))
+  conflict = isolate(description, 100_000_000)
+  expect conflict.is_minimal
+    and conflict.facts.map(i => description.facts[i].text) == ["a < 3", "a > 5"]
+}
+
+test "a conflict that needs every fact is cut short, unless the limit is lifted" {
+  description = describe(distinct_ids(20) + List.filled_by(20, i => "id[{i}] < 19\n").join(""))
+  whole = Conflict { facts: description.all_facts(), clash: :no_values, is_minimal: true }
+  expect isolate(description, none) == whole
+  expect isolate(description, 0) == Conflict { ..whole, is_minimal: false }
+}
+
+test "a few facts are found among many, even if the limit allows nothing" {
+  chain = List.filled_by(5000, i => "x[{i}] < x[{i + 1}]\n").join("")
+  conflict = isolate(describe("let x: [5001]u16\n{chain}x[3003] < x[3000]"), 0)
+  expect conflict.is_minimal and conflict.facts == [3000, 3001, 3002, 5000]
 }

@@ -17,10 +17,22 @@ pub type Comparison =
   | same(Pointer, Pointer)
   | different(Pointer, Pointer)
 
+// Returns how many steps its paths have.
+pub fn Comparison.step_count(self) -> Int {
+  match self {
+    :numbers(left, _, right) => (left.field?.steps.size else 0) + (right.field?.steps.size else 0)
+    :same(left, right) | :different(left, right) => left.step_count() + right.step_count()
+  }
+}
+
 // A field's value plus a constant, or just the constant. The sum is exact, and never wraps.
 pub data Number { field: FieldPath?, constant: i128 }
 
 pub type Pointer = null | stored_in(FieldPath) | address_of(FieldPath)
+
+fn Pointer.step_count(self) -> Int {
+  if self is :stored_in(path) | :address_of(path) { path.steps.size } else { 0 }
+}
 
 // `object` is a position in Description.objects.
 pub data FieldPath { object: Size, steps: List<Step> }

@@ -33,8 +33,9 @@ data Options {
   // the address of the image's first byte (0x10000 by default, or 0x1000 with 2-byte pointers)
   base: Text?,
   pointer_size: PointerSize = 8,  // 2, 4 or 8
-  endian: ByteOrder = :little,  // the byte order
-  no_limit: Bool,  // search for as long as it takes, and not for a few seconds' worth of work
+  endian: ByteOrder = :little,    // the byte order
+  // lift the limits (a few seconds' work each) on the search and on leaving out unneeded facts
+  no_limit: Bool,
 }
 
 Options is cli.Cli {
@@ -140,7 +141,7 @@ fn run(options: Options) {
   limit: Int? = if options.no_limit { none } else { usual_limit }
   fixture = build.build(description, base, options.endian, limit) catch e {
     fail match e {
-      Clash(_) => Failure.conflict(conflict.isolate(description).report(description))
+      Clash(_) => Failure.conflict(conflict.isolate(description, limit).report(description))
       Undecided(_) => Failure.undecided
       TooLarge(_) =>
         Failure.bad_input("the image doesn't fit in the addresses from {options.base_text()} up")

@@ -44,6 +44,8 @@ pub fn Places.new(description: Description) -> Places {
   Places { all: types.map(type_id => Slot { place: Place { type_id, presence: :present } }) }
 }
 
+pub fn Places.count(self) -> Size { @all.size }
+
 pub fn Places.named(self, object: Size) -> PlaceId { @root(PlaceId.at(@all, object)) }
 
 // Returns the one id that stands for a place and all that it has been merged with.

@@ -21,9 +21,12 @@ pub fn solve(description: Description, chosen: [Size], edit budget: Budget) -> S
     fails Clash | Undecided {
   layouts = description.layouts
   var places = Places.new(description)
+  budget.spend(:name_object, places.count())
   var differences = List<(PlaceId?, PlaceId?)>(), relations = List<(Term, Relation, Term)>()
   for position in chosen {
     for comparison in description.facts[position].comparisons {
+      budget.spend(:read_comparison, 1)
+      budget.spend(:follow_step, comparison.step_count())
       match comparison {
         :numbers(left, relation, right) => {
           first = term_for(edit places, layouts, left)
@@ -43,6 +46,8 @@ pub fn solve(description: Description, chosen: [Size], edit budget: Budget) -> S
       }
     }
   }
+
+  budget.spend(:make_place, places.count() - description.objects.size)
 
   // A difference from `null` leaves no choice of which object to make, and may settle the others.
   differences.sort_by(((left, right)) => left is not none and right is not none)

@@ -1,38 +1,18 @@
 #!/bin/sh
-# Input that's too hard still gets an answer. Each run should take under 10 seconds, and is given
-# longer here in case the machine is busy.
+# Input that's too hard still gets an answer.
 set -eu
+. "$(dirname "$0")/helpers.sh"
 
-fail() {
-  echo "$name: $*"
-  exit 1
-}
+undecided='fixture: undecided: no image and no conflict was found within the limit (--no-limit searches on)'
 
 # Runs the file $1 and expects one of the exit codes in $2, with no map and the old image kept.
 expect_refusal() {
-  name=$1
   echo old > image
-  code=0
-  timeout 30 "$PROGRAM" "$name" -o image > out 2> err || code=$?
+  run "$1"
   case " $2 " in *" $code "*) ;; *) fail "expected exit code $2, but got $code" ;; esac
   [ ! -s out ] || fail 'it printed a map'
   [ "$(cat image)" = old ] || fail 'it changed the image'
   [ "$code" -ne 4 ] || [ "$(cat err)" = "$undecided" ] || fail "it said: $(cat err)"
-}
-
-undecided='fixture: undecided: no image and no conflict was found within the limit (--no-limit searches on)'
-
-# Says that the first $1 elements of x all differ.
-all_differ() {
-  awk -v n="$1" 'BEGIN { for (i = 0; i < n; i++) for (j = i + 1; j < n; j++) print "x[" i "] != x[" j "]" }'
-}
-
-# Prints $1 different ids, which have one value too few above a base that's free.
-ids_above_base() {
-  echo "let x: [$1]u32"
-  echo 'let base: u32'
-  awk -v n="$1" 'BEGIN { for (i = 0; i < n; i++) print "base <= x[" i "] < base + " n - 1 }'
-  all_differ "$1"
 }
 
 ids_above_base 11 > eleven_ids
@@ -54,7 +34,7 @@ awk 'BEGIN {
 expect_refusal colors 4
 
 # With --no-limit, that search outlasts all of the runs below.
-timeout 150 "$PROGRAM" colors --no-limit > unlimited 2>&1 &
+timeout 300 "$PROGRAM" colors --no-limit > unlimited 2>&1 &
 unlimited=$!
 trap 'kill $unlimited' EXIT
 
@@ -80,4 +60,4 @@ for copy in $(seq 40); do sed "s/c\[/c${copy}[/g; s/let c/let c$copy/" colors; d
 expect_refusal many_graphs 4
 
 name=--no-limit
-[ ! -s unlimited ] || fail "it said: $(cat unlimited)"
+[ -z "$(without_notes unlimited)" ] || fail "it said: $(cat unlimited)"

@@ -110,8 +110,9 @@ say that a run ever succeeds or ends.
 - The only bytes handed over for saving are those of an image that passed the check, built for the
   base and byte order that were asked for. The map is drawn from that same build. Reading the
   options, and the one-line function that passes the bytes to the file, are only tested.
-- A run that ends in a conflict or a mistake writes no file, and one with `-o` that succeeds has
-  saved its image.
+- A run that ends in a conflict, a mistake or "undecided" writes no file, and one with `-o` that
+  succeeds has saved its image.
+- Building an image and isolating a conflict use no clock, no random numbers and no files.
 - When a record is defined, each field is aligned and inside it. A struct's fields are in order and
   don't overlap, and a union's all start at its first byte.
 - The function that places fields and objects adds no more padding than alignment needs.
@@ -121,7 +122,11 @@ say that a run ever succeeds or ends.
 compare the program with plain versions that share none of its code.
 - Facts that can hold are built: they're neither called a conflict nor stopped by the check. Facts
   that can't, such as those that need two members of a union, are reported as a conflict.
-- The facts that a conflict shows can't hold together, and can without any one of them.
+- The facts that a conflict shows can't hold together, wherever isolating it is cut short. Unless it
+  says that some may not be needed, they can hold without any one of them.
+- On a few families of input: a limit withholds an answer but never changes it, large easy input is
+  built whatever the limit, and hard input gets an answer. With `RUN_SECONDS=10`, the scripts in
+  test/ and slow/ check that a real build gives those answers in time.
 - The map agrees with the image: each address, size, value and pointer target, and where each named
   object is. A byte that it gives no value is zero.
 - A range in the map allows the value that a made-up memory has. That ranges are exact, and that
@@ -132,5 +137,5 @@ compare the program with plain versions that share none of its code.
 - The parser, and that sizes and offsets are exactly C's. With 8-byte pointers, a C compiler judges
   300 drawn records, and a C program walks one image.
 - On fixed examples only: the wording of messages, the exit codes, the order of objects, which value
-  in a range is chosen, that no input is overwritten, and that a write which fails leaves the old
-  image or the new one.
+  in a range is chosen, that no input is overwritten, that the map stays out of an image that's sent
+  to standard output, and that a write which fails leaves the old image or the new one.

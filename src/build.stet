@@ -22,7 +22,7 @@ pub fn build(
   base: Base,
   order: ByteOrder,
   limit: Int? = usual_limit,
-) -> Fixture fails Clash | Undecided | TooLarge {
+) -> Fixture fails Clash | Undecided | TooLarge uses nothing {
   claim if succeeds { meaning.is_right(description, result.image) }
   claim if succeeds { result.image.base == base and result.image.order == order }
 

@@ -14,7 +14,7 @@ const allowance_per_fact = 25_000
 
 // Call this only if the description's facts conflict. `limit` is for one search, or none if the
 // work isn't limited.
-pub fn isolate(description: Description, limit: Int? = usual_limit) -> Conflict {
+pub fn isolate(description: Description, limit: Int? = usual_limit) -> Conflict uses nothing {
   // The extra quarter leaves some for the other trials, even if searches give up.
   total_limit = limit.map(one => max(one + one / 4, allowance_per_fact * description.facts.size))
   isolate_within(description, Budget.new(limit, total_limit))

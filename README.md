@@ -77,14 +77,16 @@ changes no file:
 
     fixture: undecided: no image and no conflict was found within the limit (--no-limit searches on)
 
-Each group of fields that are compared with each other has that limit to itself. It starts at the
-group's first dead end, and a large group gets more. So input that's only large is built, however
-long that takes. But a hard group costs more to search if it's joined to a large one, and may be
-undecided there though it's built by itself.
+Each group of fields that are compared with each other has that limit to itself. Two kinds of
+search take turns on a group, and the limit doesn't run while either is getting on with no dead end.
+A large group also gets more. So input that's only large is built, though that can take minutes if
+tens of thousands of fields in one group have just a few values each. A hard group costs more to
+search if it's joined to a large one, and may be undecided there though it's built by itself.
 
-**Leaving out the facts that a conflict doesn't need** stops after about 3 seconds' worth, or more if
-there are over 100,000 facts. If it's cut short, or can't tell whether a fact is needed, the conflict
-is shown with the facts that remain, which still can't hold together. It exits with 1, and ends with:
+**Leaving out the facts that a conflict doesn't need** stops after about 3 seconds' worth, or more
+if there are over 100,000 facts. If it's cut short, or can't tell whether a fact is needed, the
+conflict is shown with the facts that remain, which still can't hold together. The run exits with 1,
+and its last line is:
 
     fixture: some of these facts may not be needed (--no-limit finds out)
 

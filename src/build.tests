@@ -197,8 +197,18 @@ test "easy input is built at any size, even if the limit allows nothing" {
   links = List.filled_by(999, i => "x[{i}] <= x[{i + 1}] != x[{i}]\n")
   chain = "let x: [1000]u16\n" + links.join("")
 
-  text = each(tables, tight_table("t", 100), chain + tight_table("t", 16))
+  // One search is soon lost in this strip. The other never is, but takes a round for each color.
+  colors = List.filled_by(598, i => "3 > c[{i}] != c[{i + 1}] != c[{i + 2}] != c[{i}]\n")
+  strip = "let c: [600]u8\nc[598] < 3\nc[599] == 1\n" + colors.join("")
+
+  text = each(tables, tight_table("t", 100), chain + tight_table("t", 16), strip)
   expect build_within(0, text) == build_within(none, text)
+}
+
+test "a search gives up soon, even if one of its fields has very many rivals" {
+  rivals = List.filled_by(40_000, i => "other[{i}] != id[0]\n")
+  text = ids_above_base(11, 10) + "let other: [40000]u8\n" + rivals.join("")
+  expect build_within(0, text) fails Undecided {}
 }
 
 // Gives ids above a base some drawn exceptions, which may or may not let them fit.

@@ -47,20 +47,20 @@ pub fn choose_values(
 // Each way to search is quick on some problems that would take the other for ever. So they take
 // turns, by a count of their work and not by the clock, which keeps the answer the same each time.
 //
-// Size alone mustn't make it give up. So each piece has the whole limit, which only starts at its
-// first dead end, and leaves out the work that its size accounts for.
+// Size alone mustn't make it give up. So each piece has the whole limit, which doesn't run while
+// either search is getting on with no dead end, and leaves out the work that its size accounts for.
 fn race(problem: Problem, edit budget: Budget) -> Outcome {
   var search = Search.new(problem.ranges, problem.gaps, problem.unequals, edit budget)
-  var trials = Trials.new(problem), spent_at_dead_end = budget.spent
+  var trials = Trials.new(problem), spent_before = budget.spent
   allowance = allowance_for(problem)
   loop {
     is_search_next = search.work <= trials.work()
     outcome = if is_search_next { search.step(edit budget) } else { trials.step(edit budget) }
     if outcome is not :unfinished or budget.is_used_up() { return outcome }
 
-    if not search.has_gone_back {
-      spent_at_dead_end = budget.spent
-    } else if not budget.allows_search(budget.spent - spent_at_dead_end - allowance) {
+    if not search.has_gone_back or trials.is_advancing() {
+      spent_before = budget.spent
+    } else if not budget.allows_search(budget.spent - spent_before - allowance) {
       budget.give_up_search()
       return :unfinished
     }
@@ -71,7 +71,7 @@ fn race(problem: Problem, edit budget: Budget) -> Outcome {
 const pass_cost = 50
 
 // Allows a hundred passes through the problem, and more if its variables have many rivals. Ids that
-// all differ take a pass or two for each id, even if no guess is wrong.
+// all differ take a pass or two for each id, even if few guesses are wrong.
 fn allowance_for(problem: Problem) -> Int {
   passes = 100 + 4 * problem.unequals.size / problem.ranges.size
   passes * problem.size() * pass_cost

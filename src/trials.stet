@@ -16,6 +16,7 @@ pub type Trials {
   untried: List<Trial> = [],        // the last is next
   trail: List<(Size, Range)> = [],  // what the ranges were before each change
   rounds: Int = 0,                  // how many times it has been through the problem
+  has_gone_back: Bool = false,
 }
 
 pub fn Trials.new(problem: Problem) -> Trials {
@@ -31,26 +32,34 @@ pub fn Trials.new(problem: Problem) -> Trials {
 // Returns about how many rules it has looked at.
 pub fn Trials.work(self) -> Int { @crowds.work + @rounds * @problem.size() }
 
+// Returns whether it has begun to try values, and has had to take none back.
+pub fn Trials.is_advancing(self) -> Bool { @rounds > 0 and not @has_gone_back }
+
 // A step is kept short, so that the other search gets its turn.
 pub fn Trials.step(edit self, edit budget: Budget) -> Outcome {
   if @crowds.grow(edit budget) { return :unfinished }
 
   @rounds += 1
-  ranges = bounds.narrow(@ranges, @problem.gaps, edit budget) else return @try_next()
+  ranges = bounds.narrow(@ranges, @problem.gaps, edit budget) else return @go_back()
   domains = domains_in(ranges, @problem.unequals)
   budget.spend(:trim_domain, @problem.unequals.size)
-  if domains.any(domain => domain.count() == 0) { return @try_next() }
+  if domains.any(domain => domain.count() == 0) { return @go_back() }
 
   // What one round rules out may rule out more.
   trail_size = @trail.size
   for variable, domain in domains { @change(variable, trimmed(domain)) }
   if @trail.size > trail_size { return :unfinished }
-  if not @crowds.have_room(domains, edit budget) { return @try_next() }
+  if not @crowds.have_room(domains, edit budget) { return @go_back() }
 
   open = @contested.filter(variable => not @ranges[variable].is_single())
   variable = open.min_by(it => domains[it].count())
     else return :solved(problem.starting_values(@ranges, @problem.gaps, edit budget))
   @split(variable)
+  @try_next()
+}
+
+fn Trials.go_back(edit self) -> Outcome {
+  @has_gone_back = true
   @try_next()
 }
 

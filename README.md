@@ -111,7 +111,8 @@ say that a run ever succeeds or ends.
 **Proved**
 - The only bytes handed over for saving are those of an image that passed the check, built for the
   base and byte order that were asked for. The map is drawn from that same build. Reading the
-  options, and the one-line function that passes the bytes to the file, are only tested.
+  options, choosing the default base, and the one-line function that passes the bytes to the file,
+  are only tested.
 - A run that ends in a conflict, a mistake or "undecided" writes no file, and one with `-o` that
   succeeds has saved its image.
 - Building an image and isolating a conflict use no clock, no random numbers and no files.

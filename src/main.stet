@@ -34,7 +34,8 @@ data Options {
   base: Text?,
   pointer_size: PointerSize = 8,  // 2, 4 or 8
   endian: ByteOrder = :little,    // the byte order
-  // lift the limits (a few seconds' work each) on the search and on leaving out unneeded facts
+  // lift the limits, of a few seconds' work each, on the search (exit code 4) and on
+  // leaving out the facts that a conflict doesn't need
   no_limit: Bool,
 }
 

@@ -9,7 +9,7 @@ fail() {
 without_notes() { sed '/^note: .* development build/d' "$1"; }
 
 # Runs the file $1, and leaves its exit code in $code and what it printed in the files out and err.
-# The gate runs a slow build, so set RUN_SECONDS=10 to hold a real one to its promise.
+# A development build is slow, so set RUN_SECONDS=10 to hold a real one to its promise.
 run() {
   name=$1
   code=0

@@ -4,7 +4,7 @@
 None.
 
 ## Rules that must always hold
-1. Every fact that I stated is true of the bytes that I get.
+1. Every fact that I stated is true of the bytes that I get, for every value in its ranges.
 2. Every object is aligned, and the image wastes no bytes between objects.
 3. Two objects share bytes only if my facts make them one, or place one inside the other.
 4. If my facts need two members of one union, I get a conflict and no image.
@@ -15,6 +15,8 @@ None.
 8. The same input and options always give the same answer.
 9. A run that knows there's a conflict never says "undecided", and size alone never makes input
    undecided.
+10. Input that uses constants, expressions, ranges or repeats, within their limits, gives the same
+    bytes, map and exit code as its facts written out in order.
 
 ## Other rules
 - `a == b` on two records is refused. `&a == &b` and equal pointers merge them.
@@ -29,7 +31,22 @@ None.
 - A number starts at the value in its range that's nearest to zero, and moves only to satisfy
   comparisons with other fields, or a `!=`.
 - The range in the map includes both ends, and takes no account of `!=`.
-- `x + 1` is exact, and never wraps. A constant has at most 64 bits, and `010` is ten.
+- `x + 1` is exact, and never wraps. `010` is ten.
+- The limit of 64 bits is on every number and on each operation's result, so
+  `0xffff_ffff_ffff_ffff + 1 - 1` is a mistake. The terms after a field are added up from the left,
+  without the field, and have that limit too.
+- `for`, `in` and `const` can name a constant or a variable, as well as an object. Types and fields
+  have names of their own, which never clash with those.
+- An index is a step, so `grid[0]{2}` is `grid[0][0]`, and `(.kids[0]){3}` stands for six steps.
+  Following a pointer on the way isn't counted.
+- What's under an empty range or repeated `{0}` times needs only good syntax and declared names. Its
+  fields aren't looked up, and its arithmetic isn't done.
+- Every variable's values count toward the limit, so `for i in 1..10, j in 1..10` takes 110.
+- Of several mistakes, the one on the first line is shown. Within a fact, bad syntax or an undeclared
+  name comes first. But ranges are counted before any is written out, so "too many" can come ahead
+  of a mistake in an earlier `for` line, and so can a file that can't be read.
+- Any mistake that's found while variables have values ends with those values, even if all others
+  would cause it too.
 - Objects are placed strictest alignment first, and otherwise in the order of their first mention,
   with the named ones first.
 - The base is a multiple of 8, and isn't 0. An image that would pass the last address is a mistake

@@ -3,12 +3,18 @@ import ./integers { Integer }
 import ./layouts { Layouts }
 import ./parse
 import ./plans { Plan }
+import ./scope { Scope }
 
 // Parses one file, which is named "in".
 pub fn describe(text: Str, address_type: Integer = :u64) -> Description {
-  var description = Description { layouts: Layouts.new(address_type) }
-  parse.add_file(edit description, "in", text)
-  description
+  var scope = Scope { description: Description { layouts: Layouts.new(address_type) } }
+  parse.add_file(edit scope, "in", text)
+  scope.description
+}
+
+pub fn mistake_in(text: Str) -> Text {
+  _ = describe(text) catch e { return "{e.line}:{e.column}: {e.message}" }
+  "no mistake"
 }
 
 // Declares ids, and says that they all differ.

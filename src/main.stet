@@ -14,6 +14,7 @@ import ./memory_map
 import ./packing { TooLarge }
 import ./parse
 import ./places { Clash }
+import ./scope { Scope }
 import ./tokens
 
 // The bytes that are saved are an image that's right for the facts that were read.
@@ -69,16 +70,17 @@ const undecided_message =
 fn parse_base(text: Str) -> Base? { Base.of(try tokens.parse_number(text)) }
 
 fn read_description(options: Options) -> Description {
-  var description = Description { layouts: Layouts.new(address_type(options.pointer_size)) }
+  layouts = Layouts.new(address_type(options.pointer_size))
+  var scope = Scope { description: Description { layouts } }
   for file in options.files {
     bytes = read_input(file, options.out) catch io.Error(e) { fail Failure.bad_input("{e}") }
     text = bytes.utf8() else fail Failure.bad_input("{file.text()}: the text isn't UTF-8")
-    parse.add_file(edit description, file.text(), text) catch e {
+    parse.add_file(edit scope, file.text(), text) catch e {
       fail Failure.bad_input("{file.text()}:{e.line}:{e.column}: {e.message}")
     }
   }
 
-  description
+  scope.description
 }
 
 fn read_input(file: cli.FileOrDash, out: cli.File?) -> List<u8> {

@@ -1,31 +1,22 @@
 // Reads the input language, which README.md describes.
 import scan
-import ./description { Description, Fact }
-import ./layouts { Layouts, RecordKind, TypeId }
+import ./description { Fact }
+import ./expressions { parse_expression }
+import ./layouts { RecordKind, TypeId }
 import ./parse_facts { parse_comparisons }
-import ./tokens { Tokens }
-
-const keywords: List<Text> = ["struct", "union", "let", "null"]
+import ./scope { Scope }
+import ./tokens { Mistake, Tokens }
 
 // Adds one file's statements. They can use all that earlier files declared.
-pub fn add_file(edit description: Description, file: Str, contents: Str) {
+pub fn add_file(edit scope: Scope, file: Str, contents: Str) {
   // As in C, a line ends with LF, CR LF or CR.
   text = contents.replace("\r\n", "\n").replace("\r", "\n")
   lines = scan.LineIndex.new(text)
   var input = Tokens.new(text)
   input.eat_line_breaks()
   while not input.is_at_end() {
-    if input.eat_keyword("struct") {
-      parse_record(edit input, edit description.layouts, :struct)
-    } else if input.eat_keyword("union") {
-      parse_record(edit input, edit description.layouts, :union)
-    } else if input.eat_keyword("let") {
-      parse_object(edit input, edit description)
-    } else {
-      start = input.offset()
-      comparisons = parse_comparisons(edit input, description)
-      line = lines.line_at(start)
-      description.facts.push(Fact { file, line, text: input.text_since(start), comparisons })
+    parse_statement(edit input, edit scope, file, lines) catch Mistake { at, message } {
+      fail input.error_at(at, message)
     }
 
     if not input.eat_line_breaks() and not input.is_at_end() {
@@ -34,11 +25,30 @@ pub fn add_file(edit description: Description, file: Str, contents: Str) {
   }
 }
 
-fn parse_record(edit input: Tokens, edit layouts: Layouts, kind: RecordKind) {
+fn parse_statement(edit input: Tokens, edit scope: Scope, file: Str, lines: scan.LineIndex) {
+  if input.eat_keyword("struct") {
+    parse_record(edit input, edit scope, :struct)
+  } else if input.eat_keyword("union") {
+    parse_record(edit input, edit scope, :union)
+  } else if input.eat_keyword("let") {
+    parse_object(edit input, edit scope)
+  } else if input.eat_soft_keyword("const") {
+    parse_constant(edit input, edit scope)
+  } else {
+    start = input.offset()
+    comparisons = parse_comparisons(edit input, scope)
+    line = lines.line_at(start)
+    scope.description.facts.push(Fact { file, line, text: input.text_since(start), comparisons })
+  }
+}
+
+fn parse_record(edit input: Tokens, edit scope: Scope, kind: RecordKind) {
   start = input.offset()
   name = input.name("a name for the {kind.name}")
-  id = layouts.named(name)
-  if layouts.is_defined(id) { fail input.error_at(start, "`{name}` is already a type") }
+  id = scope.description.layouts.named(name)
+  if scope.description.layouts.is_defined(id) {
+    fail input.error_at(start, "`{name}` is already a type")
+  }
 
   input.eat_line_breaks()
   input.expect_token("\{")
@@ -53,7 +63,7 @@ fn parse_record(edit input: Tokens, edit layouts: Layouts, kind: RecordKind) {
     }
 
     input.expect_token(":")
-    members[field] = parse_type(edit input, edit layouts)
+    members[field] = parse_type(edit input, edit scope)
 
     has_comma = input.eat(",")
     has_line_break = input.eat_line_breaks()
@@ -61,29 +71,33 @@ fn parse_record(edit input: Tokens, edit layouts: Layouts, kind: RecordKind) {
     if not has_comma and not has_line_break { fail input.error("expected `,`, `}` or a new line") }
   }
 
-  layouts.define(id, kind, members) catch _ {
+  scope.description.layouts.define(id, kind, members) catch _ {
     fail input.error_at(start, "`{name}` is too large to fit in memory")
   }
 }
 
-fn parse_object(edit input: Tokens, edit description: Description) {
-  start = input.offset()
-  name = input.name("a name for the object")
-  if keywords.has(name) { fail input.error_at(start, "`{name}` is a keyword") }
-  if description.objects.has(name) { fail input.error_at(start, "`{name}` is already an object") }
+fn parse_object(edit input: Tokens, edit scope: Scope) {
+  name = scope.new_name(edit input, "a name for the object")
   input.expect_token(":")
-  description.objects[name] = parse_type(edit input, edit description.layouts)
+  scope.description.objects[name] = parse_type(edit input, edit scope)
 }
 
-type Prefix = pointer | array(count: u64)
+fn parse_constant(edit input: Tokens, edit scope: Scope) {
+  name = scope.new_name(edit input, "a name for the constant")
+  input.expect_token("=")
+  scope.constants[name] = parse_expression(edit input, scope).value()
+}
+
+type Prefix = pointer | array(count: i128)
 
 // Reads a type such as `[4]*Node`, and returns one whose size is known.
-fn parse_type(edit input: Tokens, edit layouts: Layouts) -> TypeId {
+fn parse_type(edit input: Tokens, edit scope: Scope) -> TypeId {
   start = input.offset()
-  prefixes = parse_prefixes(edit input)
+  prefixes = parse_prefixes(edit input, scope)
   name_start = input.offset()
   name = input.name("a type")
 
+  edit layouts = scope.description.layouts
   var id = layouts.named(name)
   if not layouts.is_defined(id) and prefixes.last() is not some(:pointer) {
     fail input.error_at(name_start, "`{name}` isn't defined yet, so it can only be pointed to")
@@ -101,15 +115,15 @@ fn parse_type(edit input: Tokens, edit layouts: Layouts) -> TypeId {
   id
 }
 
-fn parse_prefixes(edit input: Tokens) -> List<Prefix> {
+fn parse_prefixes(edit input: Tokens, scope: Scope) -> List<Prefix> {
   var prefixes = List<Prefix>()
   loop {
     if input.eat("*") {
       prefixes.push(:pointer)
     } else if input.eat("[") {
       start = input.offset()
-      count = input.number()
-      if count == 0 {
+      count = parse_expression(edit input, scope).value()
+      if count <= 0 {
         fail input.error_at(start, "an array needs at least one element")
       }
 

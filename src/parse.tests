@@ -1,10 +1,5 @@
 import ./description { FieldPath, Number }
-import ./helpers { describe }
-
-fn mistake_in(text: Str) -> Text {
-  _ = describe(text) catch e { return "{e.line}:{e.column}: {e.message}" }
-  "no mistake"
-}
+import ./helpers { describe, mistake_in }
 
 test "records and objects are declared, on one line or several" {
   description = describe("""

@@ -1,6 +1,8 @@
 // Reads the comparisons of a fact, and checks their types.
-import ./description { Comparison, Description, FieldPath, Number, Pointer, Relation }
+import ./description { Comparison, FieldPath, Number, Pointer, Relation }
+import ./expressions { is_at_expression, parse_expression, parse_terms }
 import ./layouts { Layouts, TypeId }
+import ./scope { Scope }
 import ./tokens { Tokens }
 
 // `target` is the type that's pointed to, and is none for `null`, which fits any.
@@ -9,14 +11,16 @@ type Operand = number(Number) | pointer(Pointer, target: TypeId?)
 // A path as far as it has been read, and the type that it has reached.
 type Walk { path: FieldPath, type_id: TypeId }
 
-pub fn parse_comparisons(edit input: Tokens, description: Description) -> List<Comparison> {
+pub fn parse_comparisons(edit input: Tokens, scope: Scope) -> List<Comparison> {
   var comparisons = List<Comparison>()
-  var left = parse_operand(edit input, description)
+  var left = parse_operand(edit input, scope)
   loop {
     start = input.offset()
     relation = Relation.all.first_where(each => input.eat(each.symbol)) else break
-    right = parse_operand(edit input, description)
-    comparison = compare(description.layouts, left, relation, right) catch Mismatch { message } {
+    right = parse_operand(edit input, scope)
+    comparison = compare(
+      scope.description.layouts, left, relation, right,
+    ) catch Mismatch { message } {
       fail input.error_at(start, message)
     }
 
@@ -60,23 +64,21 @@ fn not_defined(layouts: Layouts, id: TypeId) -> Text {
   "`{layouts.name(id)}` isn't defined yet, so no object of it can be made"
 }
 
-fn parse_operand(edit input: Tokens, description: Description) -> Operand {
+fn parse_operand(edit input: Tokens, scope: Scope) -> Operand {
   if input.eat_keyword("null") { return :pointer(:null, none) }
-  if input.eat("-") {
-    return :number(Number { field: none, constant: -i128(input.number()) })
-  }
-
-  if input.is_at_digit() {
-    return :number(Number { field: none, constant: input.number() })
+  if is_at_expression(input, scope) {
+    return :number(Number { field: none, constant: parse_expression(edit input, scope).value() })
   }
 
   start = input.offset()
   wants_address = input.eat("&")
-  Walk { path, type_id } = parse_path(edit input, description)
+  Walk { path, type_id } = parse_path(edit input, scope)
   if wants_address { return :pointer(:address_of(path), type_id) }
 
-  match description.layouts.shape(type_id) {
-    :integer(_) => :number(Number { field: path, constant: parse_addend(edit input) })
+  match scope.description.layouts.shape(type_id) {
+    :integer(_) => {
+      :number(Number { field: path, constant: parse_terms(edit input, scope)?.value() else 0 })
+    }
     :pointer(target) => :pointer(:stored_in(path), target)
     :array(_, _, _) | :record(_) | :undefined(_) => {
       text = input.text_since(start)
@@ -85,32 +87,30 @@ fn parse_operand(edit input: Tokens, description: Description) -> Operand {
   }
 }
 
-fn parse_addend(edit input: Tokens) -> i128 {
-  if input.eat("+") { return input.number() }
-  if input.eat("-") { return -i128(input.number()) }
-  0
-}
-
 // As in C, a leading `*` applies to the whole path after it.
-fn parse_path(edit input: Tokens, description: Description) -> Walk {
-  layouts = description.layouts
+fn parse_path(edit input: Tokens, scope: Scope) -> Walk {
+  layouts = scope.description.layouts
   start = input.offset()
   var star_count = 0
   while input.eat("*") { star_count += 1 }
 
   name_start = input.offset()
   name = input.name("a path, a number or null")
-  object = description.objects.position(name)
+  object = scope.description.objects.position(name)
     else fail input.error_at(name_start, "`{name}` hasn't been declared by `let`")
 
-  var walk = Walk { path: FieldPath { object, steps: [] }, type_id: description.objects[name] }
+  var walk = Walk {
+    path: FieldPath { object, steps: [] },
+    type_id: scope.description.objects[name],
+  }
+
   loop {
     if input.eat(".") or input.eat("->") {
       while walk.follow(input, layouts) {}
       walk.enter_field(edit input, layouts)
     } else if input.eat("[") {
       while walk.follow(input, layouts) {}
-      walk.enter_element(edit input, layouts)
+      walk.enter_element(edit input, scope)
     } else {
       break
     }
@@ -144,11 +144,12 @@ fn Walk.enter_field(edit self, edit input: Tokens, layouts: Layouts) {
   fail input.error_at(start, "`{layouts.name(@type_id)}` has no field `{name}`")
 }
 
-fn Walk.enter_element(edit self, edit input: Tokens, layouts: Layouts) {
+fn Walk.enter_element(edit self, edit input: Tokens, scope: Scope) {
+  layouts = scope.description.layouts
   start = input.offset()
-  index = input.number()
+  index = parse_expression(edit input, scope).value()
   input.expect_token("]")
-  if layouts.shape(@type_id) is :array(_, count, _) and i128(index) < count {
+  if layouts.shape(@type_id) is :array(_, count, _) and 0 <= index < count {
     return @enter(layouts, Size(index))
   }
 

@@ -5,6 +5,9 @@ import scan { ParseError }
 const blanks = ascii_set(" \t")
 const word_bytes = ascii_set_where(c => c is 'a'..='z' | 'A'..='Z' | '0'..='9' | '_')
 
+// A mistake in something that has already been read. `at` is its offset in the text.
+pub data Mistake { at: Size, message: Text }
+
 // It always stands at a token, a line break or the end of the text.
 pub type Tokens { scanner: scan.Scanner }
 
@@ -23,6 +26,9 @@ fn Tokens.skip_blanks(edit self) {
 pub fn Tokens.offset(self) -> Size { @scanner.offset() }
 pub fn Tokens.is_at_end(self) -> Bool { @scanner.is_at_end() }
 pub fn Tokens.is_at_digit(self) -> Bool { @scanner.peek_byte() is some('0'..='9') }
+pub fn Tokens.is_at_name(self) -> Bool { not @is_at_digit() and not @next_word().is_empty() }
+pub fn Tokens.next_byte(self) -> u8? { @scanner.peek_byte() }
+pub fn Tokens.next_word(self) -> Str { @scanner.rest[..@scanner.rest.skip(0, word_bytes)] }
 pub fn Tokens.error(self, message: Str) -> ParseError { @scanner.error(message) }
 
 pub fn Tokens.error_at(self, offset: Size, message: Str) -> ParseError {
@@ -52,6 +58,12 @@ pub fn Tokens.eat_line_breaks(edit self) -> ignorable Bool {
 pub fn Tokens.eat_keyword(edit self, keyword: Str) -> Bool {
   rest = @scanner.rest
   rest.skip(0, word_bytes) == keyword.size and @eat(keyword)
+}
+
+// Eats a word that's only a keyword if another word follows, and can otherwise be a name.
+pub fn Tokens.eat_soft_keyword(edit self, keyword: Str) -> Bool {
+  var ahead = copy self
+  ahead.eat_keyword(keyword) and not ahead.next_word().is_empty() and @eat(keyword)
 }
 
 // `purpose` completes the error message "expected …".

@@ -1,0 +1,20 @@
+// The names that a line of the input can use. Objects and constants share them.
+import ./arithmetic { Value }
+import ./description { Description }
+import ./tokens { Tokens }
+
+const keywords: List<Text> = ["struct", "union", "let", "null"]
+
+pub data Scope { description: Description, constants: Map<Text, Value> = Map() }
+
+// Reads the name in a declaration, which has to be free.
+pub fn Scope.new_name(self, edit input: Tokens, purpose: Str) -> Text {
+  start = input.offset()
+  name = input.name(purpose)
+  if keywords.has(name) { fail input.error_at(start, "`{name}` is a keyword") }
+  if @description.objects.has(name) { fail input.error_at(start, "`{name}` is already an object") }
+  if @constants.has(name) { fail input.error_at(start, "`{name}` is already a constant") }
+  name
+}
+
+pub fn Scope.has_number(self, name: Str) -> Bool { @constants.has(name) }

@@ -3,9 +3,10 @@ import scan
 import ./description { Fact }
 import ./expressions { parse_expression }
 import ./layouts { RecordKind, TypeId }
-import ./parse_facts { parse_comparisons }
+import ./parse_facts { parse_chain }
+import ./resolve { Resolver }
 import ./scope { Scope }
-import ./tokens { Mistake, Tokens }
+import ./tokens { Mistake, Tokens, expected_line_end }
 
 // Adds one file's statements. They can use all that earlier files declared.
 pub fn add_file(edit scope: Scope, file: Str, contents: Str) {
@@ -19,9 +20,7 @@ pub fn add_file(edit scope: Scope, file: Str, contents: Str) {
       fail input.error_at(at, message)
     }
 
-    if not input.eat_line_breaks() and not input.is_at_end() {
-      fail input.error("expected the end of the line")
-    }
+    if not input.eat_line_breaks() and not input.is_at_end() { fail input.error(expected_line_end) }
   }
 }
 
@@ -36,7 +35,8 @@ fn parse_statement(edit input: Tokens, edit scope: Scope, file: Str, lines: scan
     parse_constant(edit input, edit scope)
   } else {
     start = input.offset()
-    comparisons = parse_comparisons(edit input, scope)
+    chain = parse_chain(edit input, scope)
+    comparisons = Resolver { description: scope.description, input }.comparisons(chain)
     line = lines.line_at(start)
     scope.description.facts.push(Fact { file, line, text: input.text_since(start), comparisons })
   }

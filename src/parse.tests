@@ -76,20 +76,22 @@ test "a pointer is null, a field's value or an address" {
     == [:different(:null, :stored_in(next)), :same(:stored_in(next), :address_of(target))]
 }
 
-table BadFact | text: Str              | mistake: Str {
-  no_object   | "other.count == 1"     | "3:1: `other` hasn't been declared by `let`"
-  no_field    | "node.size == 1"       | "3:6: `Node` has no field `size`"
-  past_end    | "node.tags[2] == 1"    | "3:11: `[2]i8` has no element 2"
-  not_array   | "node.count[0] == 1"   | "3:12: `u8` has no element 0"
-  not_pointer | "*node.count == 1"     | "3:1: `u8` isn't a pointer"
-  no_relation | "node.count = 1"       | "3:12: expected ==, !=, <, <=, > or >="
-  no_operand  | "node.count =="        | "3:14: expected a path, a number or null"
-  record      | "node == node"         | "3:1: `node` isn't a number or a pointer. Its address is `&node`"
-  mixed       | "node.next == 0"       | "3:11: a pointer can't be compared with a number"
-  ordered     | "node.next < &node"    | "3:11: pointers can only be compared by == and !="
-  two_types   | "&node == &node.count" | "3:7: `*Node` and `*u8` are different types, so they can't be compared"
-  opaque      | "node.file != null"    | "3:11: `Opaque` isn't defined yet, so no object of it can be made"
-  into_opaque | "node.file.x == 1"     | "3:11: `Opaque` isn't defined yet, so no object of it can be made"
+table BadFact | text: Str               | mistake: Str {
+  no_object   | "other.count == 1"      | "3:1: `other` hasn't been declared by `let`"
+  no_field    | "node.size == 1"        | "3:6: `Node` has no field `size`"
+  past_end    | "node.tags[2] == 1"     | "3:11: `[2]i8` has no element 2"
+  not_array   | "node.count[0] == 1"    | "3:12: `u8` has no element 0"
+  not_pointer | "*node.count == 1"      | "3:1: `u8` isn't a pointer"
+  no_relation | "node.count = 1"        | "3:12: expected ==, !=, <, <=, > or >="
+  no_operand  | "node.count =="         | "3:14: expected a path, a number or null"
+  record      | "node == node"          | "3:1: `node` isn't a number or a pointer. Its address is `&node`"
+  mixed       | "node.next == 0"        | "3:11: a pointer can't be compared with a number"
+  ordered     | "node.next < &node"     | "3:11: pointers can only be compared by == and !="
+  two_types   | "&node == &node.count"  | "3:7: `*Node` and `*u8` are different types, so they can't be compared"
+  opaque      | "node.file != null"     | "3:11: `Opaque` isn't defined yet, so no object of it can be made"
+  moved_left  | "node.next + 1 == null" | "3:11: expected ==, !=, <, <=, > or >="
+  moved_right | "null == node.next - 1" | "3:19: expected the end of the line"
+  into_opaque | "node.file.x == 1"      | "3:11: `Opaque` isn't defined yet, so no object of it can be made"
 }
 
 test "a mistake in a fact is located and explained" {

@@ -5,6 +5,8 @@ import scan { ParseError }
 const blanks = ascii_set(" \t")
 const word_bytes = ascii_set_where(c => c is 'a'..='z' | 'A'..='Z' | '0'..='9' | '_')
 
+pub const expected_line_end = "expected the end of the line"
+
 // A mistake in something that has already been read. `at` is its offset in the text.
 pub data Mistake { at: Size, message: Text }
 
@@ -36,7 +38,11 @@ pub fn Tokens.error_at(self, offset: Size, message: Str) -> ParseError {
 }
 
 // Returns what has been read of this line since `start`, without its comment.
-pub fn Tokens.text_since(self, start: Size) -> Str { @scanner.text_since(start).cut('#').0.trim() }
+pub fn Tokens.text_since(self, start: Size) -> Str { @text_between(start, @offset()) }
+
+pub fn Tokens.text_between(self, start: Size, end: Size) -> Str {
+  @scanner.text[start..end].cut('#').0.trim()
+}
 
 pub fn Tokens.eat(edit self, punctuation: Str) -> Bool {
   if not @scanner.eat(punctuation) { return false }

@@ -4,7 +4,7 @@
 import ./description { Relation }
 import ./expressions { Expression, is_at_expression, parse_expression, parse_terms }
 import ./scope { Scope }
-import ./tokens { Tokens }
+import ./tokens { Mistake, Tokens }
 
 // Each link compares its side with the side before it.
 pub data Chain { first: Side, links: List<Link> }
@@ -16,9 +16,23 @@ pub type Side =
   | address_of(WrittenPath)
   | field(WrittenPath, terms: Expression?)
 
-pub data WrittenPath { start: Size, end: Size, star_count: Size, object: Size, moves: List<Move> }
+pub data WrittenPath {
+  start: Size,
+  end: Size,
+  star_count: Size,
+  object: Size,
+  segments: List<Segment>,
+}
 
+pub type Segment = once(Move) | repeated(Repeat)
+pub data Repeat { moves: List<Move>, count: Expression }
 pub type Move = field(name: Text, at: Size) | element(index: Expression)
+
+pub fn Repeat.times(self) -> u64 {
+  times = @count.value()
+  u64.of(times)
+    else fail Mistake { at: @count.start, message: "a count can't be negative, but is {times}" }
+}
 
 pub const expected_relation = "expected ==, !=, <, <=, > or >="
 
@@ -53,9 +67,36 @@ fn parse_path(edit input: Tokens, scope: Scope) -> WrittenPath {
   object = scope.description.objects.position(name)
     else fail input.error_at(name_start, "`{name}` hasn't been declared by `let`")
 
+  var segments = List<Segment>()
+  while parse_segment(edit input, scope) is some(segment) { segments.push(segment) }
+  WrittenPath { start, end: input.offset(), star_count, object, segments }
+}
+
+fn parse_segment(edit input: Tokens, scope: Scope) -> Segment? {
+  if parse_move(edit input, scope) is some(move) {
+    if input.next_byte() != '{' { return :once(move) }
+    return :repeated(Repeat { moves: [move], count: parse_count(edit input, scope) })
+  }
+
+  if not input.eat("(") { return none }
   var moves = List<Move>()
   while parse_move(edit input, scope) is some(move) { moves.push(move) }
-  WrittenPath { start, end: input.offset(), star_count, object, moves }
+  refuse_nested_repeat(input)
+  if moves.is_empty() { fail input.error("expected a step to repeat") }
+  input.expect_token(")")
+  :repeated(Repeat { moves, count: parse_count(edit input, scope) })
+}
+
+fn parse_count(edit input: Tokens, scope: Scope) -> Expression {
+  input.expect_token("\{")
+  count = parse_expression(edit input, scope)
+  input.expect_token("}")
+  if input.next_byte() == '{' { refuse_nested_repeat(input) }
+  count
+}
+
+fn refuse_nested_repeat(input: Tokens) {
+  if input.next_byte() is some('{' | '(') { fail input.error("repeats don't nest") }
 }
 
 fn parse_move(edit input: Tokens, scope: Scope) -> Move? {

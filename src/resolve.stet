@@ -104,7 +104,14 @@ fn Resolver.walk(self, written: WrittenPath) -> Walk {
     type_id: @description.objects.value_at(object),
   }
 
-  for move in written.moves { walk.make(move, layouts) }
+  for segment in written.segments {
+    match segment {
+      :once(move) => walk.make(move, layouts)
+      :repeated(repeat) => for _ in 0..repeat.times() {
+        for move in repeat.moves { walk.make(move, layouts) }
+      }
+    }
+  }
 
   // As in C, a leading `*` applies to the whole path after it.
   for _ in 0..written.star_count {

@@ -183,3 +183,13 @@ test "a few facts are found among many, even if the limit allows nothing" {
   conflict = isolate(describe("let x: [5001]u16\n{chain}x[3003] < x[3000]"), 0)
   expect conflict.is_minimal and conflict.facts == [3000, 3001, 3002, 5000]
 }
+
+test "a conflict shows just those of a line's facts that it needs, in order, with their values" {
+  expect report_for(["for i in 0..9, j in 1..2: count != 2 * i + j  # note", "4 <= count <= 5"])
+    == """
+      conflict: no numbers that fit the fields' types can meet these facts
+        in:8: for i in 0..9, j in 1..2: count != 2 * i + j (i = 1, j = 2)
+        in:8: for i in 0..9, j in 1..2: count != 2 * i + j (i = 2, j = 1)
+        in:9: 4 <= count <= 5
+      """
+}

@@ -9,7 +9,8 @@ pub data Description {
 
 pub fn Description.all_facts(self) -> List<Size> { List.filled_by(@facts.size, i => Size(i)) }
 
-// One line of the input. It has several comparisons if they're chained, as in `1 <= x <= 9`.
+// One line of the input, with values for any variables that it has. Those are shown at the end of
+// `text`. It has several comparisons if they're chained, as in `1 <= x <= 9`.
 pub data Fact { file: Text, line: Int, text: Text, comparisons: List<Comparison> }
 
 pub type Comparison =

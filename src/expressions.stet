@@ -6,15 +6,17 @@ import ./tokens { Mistake, Tokens }
 // `code` is in postfix order. `start` is an offset in the file, as is each `at`.
 pub type Expression { pub readonly start: Size, code: List<Instruction> }
 
-type Instruction = number(Value) | apply(Operator, at: Size)
+type Instruction = number(Value) | variable(Size) | apply(Operator, at: Size)
 
-pub fn Expression.value(self) -> Value {
+// `variables` has the value of each variable that was in scope.
+pub fn Expression.value(self, variables: [Value] = []) -> Value {
   if @code is [:number(only)] { return only }
 
   var stack = List<Value>()
   for instruction in @code {
     match instruction {
       :number(number) => stack.push(number)
+      :variable(position) => stack.push(variables[position])
       :apply(operator, at) => {
         right = stack.pop() else panic("an operator comes after its operands")
         edit left = stack[stack.size - 1]
@@ -77,12 +79,13 @@ fn parse_atom(edit input: Tokens, scope: Scope) -> Instruction {
   start = input.offset()
   name = input.name("a name")
   if scope.constants.get(name) is some(value) { return :number(value) }
+  if scope.variables.get(name) is some(position) { return :variable(position) }
   fail input.error_at(
     start,
     if scope.description.objects.has(name) {
       "`{name}` is an object, and a field can only come first in its side of a comparison"
     } else {
-      "`{name}` hasn't been declared by `const`"
+      "`{name}` hasn't been declared by `const` or `for`"
     },
   )
 }

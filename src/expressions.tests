@@ -69,7 +69,7 @@ test "a mistake in an expression or a constant is located and explained" {
     ("row[a] == 4", "5: {field_too_late}"),
     ("row[1 - 2] == 4", "5: `[10]u8` has no element -1"),
     ("let b: [1 - N]u8", "9: an array needs at least one element"),
-    ("const M = M", "11: `M` hasn't been declared by `const`"),
+    ("const M = M", "11: `M` hasn't been declared by `const` or `for`"),
     ("const M 1", "9: expected `=`"),
     ("const N = 1", "7: `N` is already a constant"),
     ("let N: u8", "5: `N` is already a constant"),

@@ -4,6 +4,7 @@ import ./description { Fact }
 import ./expressions { parse_expression }
 import ./layouts { RecordKind, TypeId }
 import ./parse_facts { parse_chain }
+import ./ranges { for_each_combination, parse_ranges, with_values }
 import ./resolve { Resolver }
 import ./scope { Scope }
 import ./tokens { Mistake, Tokens, expected_line_end }
@@ -34,12 +35,29 @@ fn parse_statement(edit input: Tokens, edit scope: Scope, file: Str, lines: scan
   } else if input.eat_soft_keyword("const") {
     parse_constant(edit input, edit scope)
   } else {
-    start = input.offset()
-    chain = parse_chain(edit input, scope)
-    comparisons = Resolver { description: scope.description, input }.comparisons(chain)
-    line = lines.line_at(start)
-    scope.description.facts.push(Fact { file, line, text: input.text_since(start), comparisons })
+    parse_fact(edit input, edit scope, file, lines)
   }
+}
+
+// Adds a fact, or one for each combination of values if the line has ranges.
+fn parse_fact(edit input: Tokens, edit scope: Scope, file: Str, lines: scan.LineIndex) {
+  start = input.offset()
+  ranges = if input.eat_soft_keyword("for") { parse_ranges(edit input, edit scope) } else { [] }
+  chain = parse_chain(edit input, scope)
+  scope.variables.clear()
+
+  line = lines.line_at(start)
+  text = input.text_since(start)
+  edit description = scope.description
+  for_each_combination(ranges, variables => {
+    comparisons = Resolver { description, input, variables }.comparisons(chain)
+    description.facts.push(Fact {
+      file,
+      line,
+      text: with_values(text, ranges, variables),
+      comparisons,
+    })
+  })
 }
 
 fn parse_record(edit input: Tokens, edit scope: Scope, kind: RecordKind) {

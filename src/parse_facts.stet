@@ -1,6 +1,7 @@
-// Reads a fact as it's written. It looks up the objects and constants that the fact names, and
-// leaves fields, types and arithmetic to resolve.stet. Each `at`, `start` and `end` is an offset in
-// the file.
+// Reads a fact as it's written. It looks up the objects, constants and variables that the fact
+// names, and leaves fields, types and arithmetic to resolve.stet. Each `at`, `start` and `end` is
+// an offset in the file.
+import ./arithmetic { Value }
 import ./description { Relation }
 import ./expressions { Expression, is_at_expression, parse_expression, parse_terms }
 import ./scope { Scope }
@@ -28,8 +29,8 @@ pub type Segment = once(Move) | repeated(Repeat)
 pub data Repeat { moves: List<Move>, count: Expression }
 pub type Move = field(name: Text, at: Size) | element(index: Expression)
 
-pub fn Repeat.times(self) -> u64 {
-  times = @count.value()
+pub fn Repeat.times(self, variables: [Value]) -> u64 {
+  times = @count.value(variables)
   u64.of(times)
     else fail Mistake { at: @count.start, message: "a count can't be negative, but is {times}" }
 }

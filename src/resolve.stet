@@ -1,12 +1,13 @@
 // Turns a fact as it's written into comparisons, and checks their types.
+import ./arithmetic { Value }
 import ./description { Comparison, Description, FieldPath, Number, Pointer, Relation }
 import ./expressions { Expression }
 import ./layouts { Layouts, TypeId }
 import ./parse_facts { Chain, Move, Side, WrittenPath, expected_relation }
 import ./tokens { Mistake, Tokens, expected_line_end }
 
-// `input` has the file that the facts were read from.
-pub data Resolver { description: read Description, input: read Tokens }
+// `input` has the file that the fact was read from, and `variables` has its variables' values.
+pub data Resolver { description: read Description, input: read Tokens, variables: [Value] }
 
 // `target` is the type that's pointed to, and is none for `null`, which fits any.
 type Operand = number(Number) | pointer(Pointer, target: TypeId?)
@@ -74,7 +75,7 @@ fn not_defined(layouts: Layouts, id: TypeId) -> Text {
 fn Resolver.operand(self, side: Side) -> Operand {
   match side {
     :null => :pointer(:null, none)
-    :number(number) => :number(Number { field: none, constant: number.value() })
+    :number(number) => :number(Number { field: none, constant: number.value(@variables) })
     :address_of(written) => {
       Walk { path, type_id } = @walk(written)
       :pointer(:address_of(path), type_id)
@@ -86,7 +87,7 @@ fn Resolver.operand(self, side: Side) -> Operand {
 fn Resolver.field(self, written: WrittenPath, terms: Expression?) -> Operand {
   Walk { path, type_id } = @walk(written)
   match @description.layouts.shape(type_id) {
-    :integer(_) => :number(Number { field: path, constant: terms?.value() else 0 })
+    :integer(_) => :number(Number { field: path, constant: terms?.value(@variables) else 0 })
     :pointer(target) => :pointer(:stored_in(path), target)
     :array(_, _, _) | :record(_) | :undefined(_) => {
       text = @input.text_between(written.start, written.end)
@@ -106,9 +107,9 @@ fn Resolver.walk(self, written: WrittenPath) -> Walk {
 
   for segment in written.segments {
     match segment {
-      :once(move) => walk.make(move, layouts)
-      :repeated(repeat) => for _ in 0..repeat.times() {
-        for move in repeat.moves { walk.make(move, layouts) }
+      :once(move) => walk.make(move, layouts, @variables)
+      :repeated(repeat) => for _ in 0..repeat.times(@variables) {
+        for move in repeat.moves { walk.make(move, layouts, @variables) }
       }
     }
   }
@@ -123,10 +124,10 @@ fn Resolver.walk(self, written: WrittenPath) -> Walk {
   walk
 }
 
-fn Walk.make(edit self, move: Move, layouts: Layouts) {
+fn Walk.make(edit self, move: Move, layouts: Layouts, variables: [Value]) {
   match move {
     :field(name, at) => @enter_field(layouts, name, at)
-    :element(index) => @enter_element(layouts, index.value(), index.start)
+    :element(index) => @enter_element(layouts, index.value(variables), index.start)
   }
 }
 

@@ -1,11 +1,15 @@
-// The names that a line of the input can use. Objects and constants share them.
+// The names that a line of the input can use. Objects, constants and variables share them.
 import ./arithmetic { Value }
 import ./description { Description }
 import ./tokens { Tokens }
 
 const keywords: List<Text> = ["struct", "union", "let", "null"]
 
-pub data Scope { description: Description, constants: Map<Text, Value> = Map() }
+pub data Scope {
+  description: Description,
+  constants: Map<Text, Value> = Map(),
+  variables: Map<Text, Size> = Map(),  // this line's, with the position of each one's range
+}
 
 // Reads the name in a declaration, which has to be free.
 pub fn Scope.new_name(self, edit input: Tokens, purpose: Str) -> Text {
@@ -14,7 +18,8 @@ pub fn Scope.new_name(self, edit input: Tokens, purpose: Str) -> Text {
   if keywords.has(name) { fail input.error_at(start, "`{name}` is a keyword") }
   if @description.objects.has(name) { fail input.error_at(start, "`{name}` is already an object") }
   if @constants.has(name) { fail input.error_at(start, "`{name}` is already a constant") }
+  if @variables.has(name) { fail input.error_at(start, "`{name}` is already a variable") }
   name
 }
 
-pub fn Scope.has_number(self, name: Str) -> Bool { @constants.has(name) }
+pub fn Scope.has_number(self, name: Str) -> Bool { @constants.has(name) or @variables.has(name) }

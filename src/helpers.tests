@@ -1,19 +1,17 @@
 import ./description { Description }
 import ./integers { Integer }
-import ./layouts { Layouts }
-import ./parse
 import ./plans { Plan }
-import ./scope { Scope }
+import ./reader { BadFile, Reader }
 
 // Parses one file, which is named "in".
 pub fn describe(text: Str, address_type: Integer = :u64) -> Description {
-  var scope = Scope { description: Description { layouts: Layouts.new(address_type) } }
-  parse.add_file(edit scope, "in", text)
-  scope.description
+  var reader = Reader.new(address_type, is_limited: true)
+  reader.add_file("in", text)
+  reader.finish()
 }
 
 pub fn mistake_in(text: Str) -> Text {
-  _ = describe(text) catch e { return "{e.line}:{e.column}: {e.message}" }
+  _ = describe(text) catch BadFile { error: e, .. } { return "{e.line}:{e.column}: {e.message}" }
   "no mistake"
 }
 

@@ -8,13 +8,11 @@ import ./conflict
 import ./description { Description }
 import ./image { Base }
 import ./integers { ByteOrder, Integer }
-import ./layouts { Layouts }
 import ./meaning
 import ./memory_map
 import ./packing { TooLarge }
-import ./parse
 import ./places { Clash }
-import ./scope { Scope }
+import ./reader { BadFile, Reader }
 import ./tokens
 
 // The bytes that are saved are an image that's right for the facts that were read.
@@ -35,7 +33,7 @@ data Options {
   base: Text?,
   pointer_size: PointerSize = 8,  // 2, 4 or 8
   endian: ByteOrder = :little,    // the byte order
-  // lift the limits, of a few seconds' work each, on the search (exit code 4) and on
+  // lift the limits on ranges and repeats, on the search (exit code 4) and on
   // leaving out the facts that a conflict doesn't need
   no_limit: Bool,
 }
@@ -70,17 +68,18 @@ const undecided_message =
 fn parse_base(text: Str) -> Base? { Base.of(try tokens.parse_number(text)) }
 
 fn read_description(options: Options) -> Description {
-  layouts = Layouts.new(address_type(options.pointer_size))
-  var scope = Scope { description: Description { layouts } }
-  for file in options.files {
-    bytes = read_input(file, options.out) catch io.Error(e) { fail Failure.bad_input("{e}") }
-    text = bytes.utf8() else fail Failure.bad_input("{file.text()}: the text isn't UTF-8")
-    parse.add_file(edit scope, file.text(), text) catch e {
-      fail Failure.bad_input("{file.text()}:{e.line}:{e.column}: {e.message}")
+  var reader = Reader.new(address_type(options.pointer_size), is_limited: not options.no_limit)
+  {
+    for file in options.files {
+      bytes = read_input(file, options.out) catch io.Error(e) { fail Failure.bad_input("{e}") }
+      text = bytes.utf8() else fail Failure.bad_input("{file.text()}: the text isn't UTF-8")
+      reader.add_file(file.text(), text)
     }
-  }
 
-  scope.description
+    reader.finish()
+  } catch BadFile { file, error } {
+    fail Failure.bad_input("{file}:{error.line}:{error.column}: {error.message}")
+  }
 }
 
 fn read_input(file: cli.FileOrDash, out: cli.File?) -> List<u8> {

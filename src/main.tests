@@ -144,6 +144,16 @@ test "--no-limit changes no answer that's within the limit" with scenarios {
   })
 }
 
+test "--no-limit lifts the limit on ranges" with scenarios {
+  with_tool(() => {
+    input = "for i in 0..2_000_000, j in 1..0: 0 == 1"
+    refused = run_command("- -o image", input: input)
+    expect refused.exit_code == 2 and refused.stderr.starts_with("fixture: -:1:10: too many values")
+    expect read_file("image") == "old"
+    expect run_command("- --no-limit", input: input).exit_code == 0
+  })
+}
+
 test "a mistake is explained, and leaves the files as they were" with scenarios {
   with_tool(() => {
     write_file("binary", [0xff])

@@ -1,23 +1,45 @@
 // Reads the input language, which README.md describes.
 import scan
-import ./description { Fact }
+import ./description { Description, Fact }
 import ./expressions { parse_expression }
-import ./layouts { RecordKind, TypeId }
-import ./parse_facts { parse_chain }
-import ./ranges { for_each_combination, parse_ranges, with_values }
+import ./layouts { Layouts, RecordKind, TypeId }
+import ./parse_facts { Repeat, parse_chain }
+import ./quotas { Quota }
+import ./ranges { Range, for_each_combination, parse_ranges, with_values }
 import ./resolve { Resolver }
 import ./scope { Scope }
 import ./tokens { Mistake, Tokens, expected_line_end }
 
-// Adds one file's statements. They can use all that earlier files declared.
-pub fn add_file(edit scope: Scope, file: Str, contents: Str) {
-  // As in C, a line ends with LF, CR LF or CR.
-  text = contents.replace("\r\n", "\n").replace("\r", "\n")
+// One reading of the input. If it's counting, it holds the input to its limits, and leaves out the
+// facts of `for` lines.
+pub type Pass {
+  scope: Scope,
+  is_counting: Bool,
+  values: Quota,
+  steps: Quota,
+  pub readonly has_left_out_facts: Bool = false,
+}
+
+pub fn Pass.new(take layouts: Layouts, is_counting: Bool) -> Pass {
+  Pass {
+    scope: Scope { description: Description { layouts } },
+    is_counting,
+    values: Quota { counted: :values, is_lifted: not is_counting },
+    steps: Quota { counted: :steps, is_lifted: not is_counting },
+  }
+}
+
+pub fn Pass.has_too_many(self) -> Bool { @values.is_exceeded() or @steps.is_exceeded() }
+
+pub fn Pass.into_description(take self) -> Description { @scope.description }
+
+// Adds one file's statements. Its lines have to end with LF.
+pub fn Pass.add_file(edit self, file: Str, text: Str) {
   lines = scan.LineIndex.new(text)
   var input = Tokens.new(text)
   input.eat_line_breaks()
   while not input.is_at_end() {
-    parse_statement(edit input, edit scope, file, lines) catch Mistake { at, message } {
+    @add_statement(edit input, file, lines) catch Mistake { at, message } {
       fail input.error_at(at, message)
     }
 
@@ -25,38 +47,49 @@ pub fn add_file(edit scope: Scope, file: Str, contents: Str) {
   }
 }
 
-fn parse_statement(edit input: Tokens, edit scope: Scope, file: Str, lines: scan.LineIndex) {
+fn Pass.add_statement(edit self, edit input: Tokens, file: Str, lines: scan.LineIndex) {
   if input.eat_keyword("struct") {
-    parse_record(edit input, edit scope, :struct)
+    parse_record(edit input, edit @scope, :struct)
   } else if input.eat_keyword("union") {
-    parse_record(edit input, edit scope, :union)
+    parse_record(edit input, edit @scope, :union)
   } else if input.eat_keyword("let") {
-    parse_object(edit input, edit scope)
+    parse_object(edit input, edit @scope)
   } else if input.eat_soft_keyword("const") {
-    parse_constant(edit input, edit scope)
+    parse_constant(edit input, edit @scope)
   } else {
-    parse_fact(edit input, edit scope, file, lines)
+    @add_facts(edit input, file, lines)
   }
 }
 
 // Adds a fact, or one for each combination of values if the line has ranges.
-fn parse_fact(edit input: Tokens, edit scope: Scope, file: Str, lines: scan.LineIndex) {
+fn Pass.add_facts(edit self, edit input: Tokens, file: Str, lines: scan.LineIndex) {
   start = input.offset()
-  ranges = if input.eat_soft_keyword("for") { parse_ranges(edit input, edit scope) } else { [] }
-  chain = parse_chain(edit input, scope)
-  scope.variables.clear()
+  ranges = if input.eat_soft_keyword("for") { parse_ranges(edit input, edit @scope) } else { [] }
+  chain = parse_chain(edit input, @scope)
+  @scope.variables.clear()
+
+  if @is_counting {
+    if not ranges.is_empty() { @has_left_out_facts = true }
+    @count(ranges, chain.repeats())
+    if not ranges.is_empty() { return }
+  }
 
   line = lines.line_at(start)
-  text = input.text_since(start)
-  edit description = scope.description
-  for_each_combination(ranges, variables => {
+  written = input.text_since(start)
+  edit description = @scope.description
+  for_each_combination(ranges, edit @values, variables => {
     comparisons = Resolver { description, input, variables }.comparisons(chain)
-    description.facts.push(Fact {
-      file,
-      line,
-      text: with_values(text, ranges, variables),
-      comparisons,
-    })
+    text = with_values(written, ranges, variables)
+    description.facts.push(Fact { file, line, text, comparisons })
+  })
+}
+
+fn Pass.count(edit self, ranges: [Range], repeats: [Repeat]) {
+  edit steps = @steps
+  for_each_combination(ranges, edit @values, variables => {
+    for repeat in repeats {
+      steps.spend(i128(repeat.times(variables)) * repeat.moves.size, repeat.count.start)
+    }
   })
 }
 

@@ -35,6 +35,17 @@ pub fn Repeat.times(self, variables: [Value]) -> u64 {
     else fail Mistake { at: @count.start, message: "a count can't be negative, but is {times}" }
 }
 
+pub fn Chain.repeats(self) -> List<Repeat> {
+  var repeats = @first.repeats()
+  for link in @links { repeats.append(link.side.repeats()) }
+  repeats
+}
+
+fn Side.repeats(self) -> List<Repeat> {
+  :address_of(path) | :field(path, _) = self else return []
+  path.segments.filter_map(segment => if segment is :repeated(repeat) { repeat } else { none })
+}
+
 pub const expected_relation = "expected ==, !=, <, <=, > or >="
 
 pub fn parse_chain(edit input: Tokens, scope: Scope) -> Chain {

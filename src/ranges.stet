@@ -1,6 +1,7 @@
 // The ranges of a `for` line, and the values that its variables take.
 import ./arithmetic { Value }
 import ./expressions { Expression, parse_expression }
+import ./quotas { Quota }
 import ./scope { Scope }
 import ./tokens { Mistake, Tokens }
 
@@ -26,7 +27,8 @@ pub fn parse_ranges(edit input: Tokens, edit scope: Scope) -> List<Range> {
 
 // Calls `action` with each combination of values, in order. A mistake gains the values that the
 // variables had.
-pub fn for_each_combination(ranges: [Range], action: fn([Value]) fails Mistake) fails Mistake {
+pub fn for_each_combination(ranges: [Range], edit quota: Quota, action: fn([Value]) fails Mistake)
+    fails Mistake {
   var values = List<Value>(), highs = List<Value>()
   {
     loop {
@@ -34,6 +36,7 @@ pub fn for_each_combination(ranges: [Range], action: fn([Value]) fails Mistake) 
         low = range.low.value(values)
         high = range.high.value(values)
         if low <= high {
+          quota.spend(high - low + 1, range.low.start)
           values.push(low)
           highs.push(high)
           continue

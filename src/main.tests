@@ -7,6 +7,7 @@ import server/scenarios {
 import ./helpers { describe, ids_above_base }
 import ./map_reader { expect_map_matches }
 import ./plans
+import ./shorthand
 import ./worlds
 
 const layouts_file = "struct Node \{ count: u8, next: *Node }\nlet head: *Node\n"
@@ -116,6 +117,27 @@ test "on drawn input, the printed map and the saved file agree with the facts" w
       expect_map_matches(plan, facts, base, endian, result.stdout, read_file_bytes("image") else [])
     }
   )
+}
+
+test "short forms give the bytes, map, conflict and exit code of their facts written out"
+    with scenarios {
+  first_seed = each(0, 200, 400)
+  with_tool(() => {
+    var exit_codes = List<Int>()
+    for seed in first_seed..first_seed + 200 {
+      sample = shorthand.drawn(seed)
+      long = run_command("- -o image", input: sample.long)
+      write_file("short_image", read_file_bytes("image") else [])
+      if long.exit_code == 0 { write_file("short_image", "old") }
+      short = run_command("- -o short_image", input: sample.short)
+      expect short.exit_code == long.exit_code and short.stdout == long.stdout
+      expect read_file_bytes("short_image") == read_file_bytes("image")
+      if long.exit_code == 1 { expect short.stderr == sample.shortened(long.stderr) }
+      exit_codes.push(long.exit_code)
+    }
+
+    for code in 0..=2 { expect exit_codes.count(each => each == code) >= 15 }
+  })
 }
 
 test "a conflict names each fact's file, and leaves the old image" with scenarios {

@@ -3,17 +3,25 @@ import ./arithmetic { Operator, Value }
 import ./scope { Scope }
 import ./tokens { Mistake, Tokens }
 
-// `code` is in postfix order. `start` is an offset in the file, as is each `at`.
-pub type Expression { pub readonly start: Size, code: List<Instruction> }
+// `start` is an offset in the file, as is each `at`.
+pub type Expression { pub readonly start: Size, form: Form }
+
+// Most are just a number, which is quicker without a list. Code is in postfix order.
+type Form = number(Value) | code(List<Instruction>)
 
 type Instruction = number(Value) | variable(Size) | apply(Operator, at: Size)
 
 // `variables` has the value of each variable that was in scope.
 pub fn Expression.value(self, variables: [Value] = []) -> Value {
-  if @code is [:number(only)] { return only }
+  match @form {
+    :number(number) => number
+    :code(code) => run(code, variables)
+  }
+}
 
+fn run(code: [Instruction], variables: [Value]) -> Value {
   var stack = List<Value>()
-  for instruction in @code {
+  for instruction in code {
     match instruction {
       :number(number) => stack.push(number)
       :variable(position) => stack.push(variables[position])
@@ -37,18 +45,40 @@ pub fn is_at_expression(input: Tokens, scope: Scope) -> Bool {
 pub fn parse_expression(edit input: Tokens, scope: Scope) -> Expression {
   start = input.offset()
   var parser = Parser {}
-  parser.read_operand(edit input, scope)
+  if input.is_at_digit() {
+    number = input.number()
+    if not is_at_operator(input) { return Expression { start, form: :number(number) } }
+    parser.code.push(:number(number))
+  } else {
+    parser.read_operand(edit input, scope)
+  }
+
   parser.read_rest(edit input, scope)
-  Expression { start, code: take parser.code }
+  Expression { start, form: :code(take parser.code) }
 }
+
+fn is_at_operator(input: Tokens) -> Bool { input.next_byte() is some('+' | '-' | '*' | '/' | '%') }
 
 // Reads any terms that are added to a field or subtracted from it, as if the field were 0.
 pub fn parse_terms(edit input: Tokens, scope: Scope) -> Expression? {
   if input.next_byte() is not some('+' | '-') { return none }
   start = input.offset()
+  if eat_lone_term(edit input) is some(term) { return Expression { start, form: :number(term) } }
+
   var parser = Parser { code: [:number(0)] }
   parser.read_rest(edit input, scope)
-  Expression { start, code: take parser.code }
+  Expression { start, form: :code(take parser.code) }
+}
+
+// Eats a sign and a number, if no operator follows them.
+fn eat_lone_term(edit input: Tokens) -> Value? {
+  var ahead = copy input
+  sign = if ahead.eat("+") { 1 } else if ahead.eat("-") { -1 } else { return none }
+  if not ahead.is_at_digit() { return none }
+  number = ahead.number()
+  if is_at_operator(ahead) { return none }
+  input = ahead
+  i128(number) * sign
 }
 
 // This is the shunting-yard algorithm. An operator waits until its right operand is complete.

@@ -1,9 +1,8 @@
 // Reads the input language, which README.md describes.
-import scan
 import ./description { Description, Fact }
 import ./expressions { parse_expression }
 import ./layouts { Layouts, RecordKind, TypeId }
-import ./parse_facts { Repeat, parse_chain }
+import ./parse_facts { Chain, parse_chain }
 import ./quotas { Quota }
 import ./ranges { Range, for_each_combination, parse_ranges, with_values }
 import ./resolve { Resolver }
@@ -35,11 +34,10 @@ pub fn Pass.into_description(take self) -> Description { @scope.description }
 
 // Adds one file's statements. Its lines have to end with LF.
 pub fn Pass.add_file(edit self, file: Str, text: Str) {
-  lines = scan.LineIndex.new(text)
   var input = Tokens.new(text)
   input.eat_line_breaks()
   while not input.is_at_end() {
-    @add_statement(edit input, file, lines) catch Mistake { at, message } {
+    @add_statement(edit input, file) catch Mistake { at, message } {
       fail input.error_at(at, message)
     }
 
@@ -47,7 +45,7 @@ pub fn Pass.add_file(edit self, file: Str, text: Str) {
   }
 }
 
-fn Pass.add_statement(edit self, edit input: Tokens, file: Str, lines: scan.LineIndex) {
+fn Pass.add_statement(edit self, edit input: Tokens, file: Str) {
   if input.eat_keyword("struct") {
     parse_record(edit input, edit @scope, :struct)
   } else if input.eat_keyword("union") {
@@ -57,24 +55,23 @@ fn Pass.add_statement(edit self, edit input: Tokens, file: Str, lines: scan.Line
   } else if input.eat_soft_keyword("const") {
     parse_constant(edit input, edit @scope)
   } else {
-    @add_facts(edit input, file, lines)
+    @add_facts(edit input, file)
   }
 }
 
 // Adds a fact, or one for each combination of values if the line has ranges.
-fn Pass.add_facts(edit self, edit input: Tokens, file: Str, lines: scan.LineIndex) {
+fn Pass.add_facts(edit self, edit input: Tokens, file: Str) {
   start = input.offset()
   ranges = if input.eat_soft_keyword("for") { parse_ranges(edit input, edit @scope) } else { [] }
   chain = parse_chain(edit input, @scope)
   @scope.variables.clear()
 
   if @is_counting {
-    if not ranges.is_empty() { @has_left_out_facts = true }
-    @count(ranges, chain.repeats())
+    @count(ranges, chain)
     if not ranges.is_empty() { return }
   }
 
-  line = lines.line_at(start)
+  line = input.line
   written = input.text_since(start)
   edit description = @scope.description
   for_each_combination(ranges, edit @values, variables => {
@@ -84,7 +81,12 @@ fn Pass.add_facts(edit self, edit input: Tokens, file: Str, lines: scan.LineInde
   })
 }
 
-fn Pass.count(edit self, ranges: [Range], repeats: [Repeat]) {
+fn Pass.count(edit self, ranges: [Range], chain: Chain) {
+  repeats = chain.repeats()
+  if ranges.is_empty() and repeats.is_empty() { return }
+
+  // This comes first, since counting can stop at a mistake that isn't the line's first.
+  if not ranges.is_empty() { @has_left_out_facts = true }
   edit steps = @steps
   for_each_combination(ranges, edit @values, variables => {
     for repeat in repeats {

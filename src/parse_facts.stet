@@ -27,7 +27,7 @@ pub data WrittenPath {
 
 pub type Segment = once(Move) | repeated(Repeat)
 pub data Repeat { moves: List<Move>, count: Expression }
-pub type Move = field(name: Text, at: Size) | element(index: Expression)
+pub type Move = field(name: Str, at: Size) | element(index: Expression)
 
 pub fn Repeat.times(self, variables: [Value]) -> u64 {
   times = @count.value(variables)
@@ -36,19 +36,26 @@ pub fn Repeat.times(self, variables: [Value]) -> u64 {
 }
 
 pub fn Chain.repeats(self) -> List<Repeat> {
-  var repeats = @first.repeats()
-  for link in @links { repeats.append(link.side.repeats()) }
+  var repeats = List<Repeat>()
+  @first.add_repeats(edit repeats)
+  for link in @links { link.side.add_repeats(edit repeats) }
   repeats
 }
 
-fn Side.repeats(self) -> List<Repeat> {
-  :address_of(path) | :field(path, _) = self else return []
-  path.segments.filter_map(segment => if segment is :repeated(repeat) { repeat } else { none })
+fn Side.add_repeats(self, edit repeats: List<Repeat>) {
+  from self
+
+  :address_of(path) | :field(path, _) = self else return
+  for segment in path.segments {
+    if segment is :repeated(repeat) { repeats.push(copy repeat) }
+  }
 }
 
 pub const expected_relation = "expected ==, !=, <, <=, > or >="
 
 pub fn parse_chain(edit input: Tokens, scope: Scope) -> Chain {
+  from input
+
   first = parse_side(edit input, scope)
   var links = List<Link>()
   loop {
@@ -62,6 +69,8 @@ pub fn parse_chain(edit input: Tokens, scope: Scope) -> Chain {
 }
 
 fn parse_side(edit input: Tokens, scope: Scope) -> Side {
+  from input
+
   if input.eat_keyword("null") { return :null }
   if is_at_expression(input, scope) { return :number(parse_expression(edit input, scope)) }
   if input.eat("&") { return :address_of(parse_path(edit input, scope)) }
@@ -70,6 +79,8 @@ fn parse_side(edit input: Tokens, scope: Scope) -> Side {
 }
 
 fn parse_path(edit input: Tokens, scope: Scope) -> WrittenPath {
+  from input
+
   start = input.offset()
   var star_count: Size = 0
   while input.eat("*") { star_count += 1 }
@@ -85,6 +96,8 @@ fn parse_path(edit input: Tokens, scope: Scope) -> WrittenPath {
 }
 
 fn parse_segment(edit input: Tokens, scope: Scope) -> Segment? {
+  from input
+
   if parse_move(edit input, scope) is some(move) {
     if input.next_byte() != '{' { return :once(move) }
     return :repeated(Repeat { moves: [move], count: parse_count(edit input, scope) })
@@ -112,6 +125,8 @@ fn refuse_nested_repeat(input: Tokens) {
 }
 
 fn parse_move(edit input: Tokens, scope: Scope) -> Move? {
+  from input
+
   if input.eat(".") or input.eat("->") {
     at = input.offset()
     return :field(input.name("a field's name"), at)

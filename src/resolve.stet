@@ -42,7 +42,7 @@ fn refuse_terms_after_pointer(side: Side, operand: Operand, message: Str) {
 
 type Mismatch { message: Text }
 
-fn compare(layouts: Layouts, left: Operand, relation: Relation, right: Operand) -> Comparison {
+fn compare(layouts: Layouts, take left: Operand, relation: Relation, right: Operand) -> Comparison {
   if left is :number(first) and right is :number(second) {
     return :numbers(first, relation, second)
   }

@@ -11,7 +11,7 @@ pub const expected_line_end = "expected the end of the line"
 pub data Mistake { at: Size, message: Text }
 
 // It always stands at a token, a line break or the end of the text.
-pub type Tokens { scanner: scan.Scanner }
+pub type Tokens { scanner: scan.Scanner, pub readonly line: Int = 1 }
 
 pub fn Tokens.new(text: Str) -> Tokens {
   var tokens = Tokens { scanner: scan.new(text) }
@@ -20,7 +20,11 @@ pub fn Tokens.new(text: Str) -> Tokens {
   tokens
 }
 
-fn Tokens.skip_blanks(edit self) {
+inline fn Tokens.skip_blanks(edit self) {
+  if @next_byte() is some(' ' | '\t' | '#') { @skip_blanks_and_comment() }
+}
+
+fn Tokens.skip_blanks_and_comment(edit self) {
   @scanner.skip_while(blanks)
   if @scanner.eat("#") { _ = @scanner.eat_until('\n') }
 }
@@ -28,7 +32,11 @@ fn Tokens.skip_blanks(edit self) {
 pub fn Tokens.offset(self) -> Size { @scanner.offset() }
 pub fn Tokens.is_at_end(self) -> Bool { @scanner.is_at_end() }
 pub fn Tokens.is_at_digit(self) -> Bool { @scanner.peek_byte() is some('0'..='9') }
-pub fn Tokens.is_at_name(self) -> Bool { not @is_at_digit() and not @next_word().is_empty() }
+
+pub fn Tokens.is_at_name(self) -> Bool {
+  @next_byte() is some(byte) and word_bytes.has(byte) and not byte.is_digit()
+}
+
 pub fn Tokens.next_byte(self) -> u8? { @scanner.peek_byte() }
 pub fn Tokens.next_word(self) -> Str { @scanner.rest[..@scanner.rest.skip(0, word_bytes)] }
 pub fn Tokens.error(self, message: Str) -> ParseError { @scanner.error(message) }
@@ -44,8 +52,8 @@ pub fn Tokens.text_between(self, start: Size, end: Size) -> Str {
   @scanner.text[start..end].cut('#').0.trim()
 }
 
-pub fn Tokens.eat(edit self, punctuation: Str) -> Bool {
-  if not @scanner.eat(punctuation) { return false }
+pub inline fn Tokens.eat(edit self, punctuation: Str) -> Bool {
+  if @next_byte() != punctuation[0] or not @scanner.eat(punctuation) { return false }
   @skip_blanks()
   true
 }
@@ -57,25 +65,29 @@ pub fn Tokens.expect_token(edit self, punctuation: Str) {
 // Returns whether there were any.
 pub fn Tokens.eat_line_breaks(edit self) -> ignorable Bool {
   start = @offset()
-  while @eat("\n") {}
+  while @eat("\n") { @line += 1 }
   @offset() > start
 }
 
-pub fn Tokens.eat_keyword(edit self, keyword: Str) -> Bool {
-  rest = @scanner.rest
-  rest.skip(0, word_bytes) == keyword.size and @eat(keyword)
+inline fn Tokens.is_at_word(self, word: Str) -> Bool {
+  @scanner.rest.starts_with(word) and @next_word().size == word.size
+}
+
+pub inline fn Tokens.eat_keyword(edit self, keyword: Str) -> Bool {
+  @is_at_word(keyword) and @eat(keyword)
 }
 
 // Eats a word that's only a keyword if another word follows, and can otherwise be a name.
-pub fn Tokens.eat_soft_keyword(edit self, keyword: Str) -> Bool {
+pub inline fn Tokens.eat_soft_keyword(edit self, keyword: Str) -> Bool {
+  if not @is_at_word(keyword) { return false }
   var ahead = copy self
-  ahead.eat_keyword(keyword) and not ahead.next_word().is_empty() and @eat(keyword)
+  ahead.eat(keyword) and not ahead.next_word().is_empty() and @eat(keyword)
 }
 
 // `purpose` completes the error message "expected …".
-pub fn Tokens.name(edit self, purpose: Str) -> Text {
+pub fn Tokens.name(edit self, purpose: Str) -> Str {
   if @is_at_digit() { fail @error("expected {purpose}") }
-  word: Text = @scanner.eat_while(word_bytes)
+  word = @scanner.eat_while(word_bytes)
   if word.is_empty() { fail @error("expected {purpose}") }
   @skip_blanks()
   word
@@ -93,12 +105,13 @@ pub fn Tokens.number(edit self) -> u64 {
 pub fn parse_number(text: Str) -> u64? {
   if text.get(0) is not some('0'..='9') { return none }
   radix = if text.starts_with("0x") { 16 } else if text.starts_with("0b") { 2 } else { 10 }
-  digits = text.bytes[if radix == 10 { 0 } else { 2 }..].filter(byte => byte != '_')
-  if digits.is_empty() { return none }
+  digits = text.bytes[if radix == 10 { 0 } else { 2 }..]
+  if digits.all(byte => byte == '_') { return none }
 
   var value = u64(0)
   for digit in digits {
-    value = try u64.of(i128(value) * radix + try digit.to_digit(radix))
+    if digit == '_' { continue }
+    value = try (try value.checked_mul(u64(radix))).checked_add(u64(try digit.to_digit(radix)))
   }
 
   value

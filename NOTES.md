@@ -42,9 +42,9 @@ None.
 - What's under an empty range or repeated `{0}` times needs only good syntax and declared names. Its
   fields aren't looked up, and its arithmetic isn't done.
 - Every variable's values count toward the limit, so `for i in 1..10, j in 1..10` takes 110.
-- Of several mistakes, the one on the first line is shown. Within a fact, bad syntax or an undeclared
-  name comes first. But ranges are counted before any is written out, so "too many" can come ahead
-  of a mistake in an earlier `for` line, and so can a file that can't be read.
+- Of several mistakes, the one on the first line is shown. Within a fact, bad syntax or an
+  undeclared name comes first. But ranges are counted before any is written out, so "too many" can
+  come ahead of a mistake in an earlier `for` line, and so can a file that can't be read.
 - Any mistake that's found while variables have values ends with those values, even if all others
   would cause it too.
 - Objects are placed strictest alignment first, and otherwise in the order of their first mention,

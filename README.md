@@ -67,10 +67,57 @@ A list of 100,000 nodes with 500,000 facts builds in about 2 seconds. Isolating 
 parts of the input again and again, which takes a second or so among 50,000 facts. A few dozen ids
 that all differ and just fill their range are quick, even with some values reserved.
 
+## Lists and tables
+A sorted, doubly linked list:
+
+    const N = 100
+    struct Node { key: u32, next: *Node, prev: *Node }
+    let head: *Node
+    for i in 0..N - 1: head.next{i}.key == 10 * i + 5
+    for i in 1..N - 1: head.next{i}.prev == head.next{i - 1}
+    head.next{N} == null
+
+A ring that's linked through an array:
+
+    const SLOTS = 8
+    struct Slot { next: *Slot }
+    let ring: [SLOTS]Slot
+    for i in 0..SLOTS - 1: ring[i].next == &ring[(i + 1) % SLOTS]
+
+Ids that all differ:
+
+    let id: [16]u8
+    for i in 0..15, j in i + 1..15: id[i] != id[j]
+
+| Write | For |
+|-|-|
+| `const N = 2 * 50` | A name for a number, in all later lines and files. It isn't in the map |
+| `-(N - i) * 3 / 2 % 4` | An expression, wherever a number can stand |
+| `a.key - 2 * i - 3` | A field, which can only come first in its side, and terms to add or subtract |
+| `for i in 0..3, j in i..3: FACT` | The fact for each value, in rising order, with the last variable changing fastest |
+| `head.next{3}`, `head->next{i}`, `root(.kids[0]){3}` | Steps that are repeated. `{0}` is no step, and repeats don't nest |
+
+A range includes both ends, and states nothing if its end is below its start. A variable lasts only
+for its line. Constants, variables and objects can't share a name.
+
+Arithmetic is exact. `/` rounds down and `%` matches it, so `-1 / 2` is -1 and `-1 % 4` is 3. A
+divisor has to be above zero, and each result has to fit in 64 bits, apart from its sign.
+
+Each fact that a `for` line states counts by itself. A conflict or a mistake shows its values:
+
+      ids.facts:2: for i in 0..15, j in i + 1..15: id[i] != id[j] (i = 1, j = 3)
+
+The list with N = 1500, or the ring with 100,000 slots, builds in under a second.
+
 ## The limits
+**Ranges and repeats.** In one run, variables may take 2,000,000 values in all, and repeats may
+stand for 10,000,000 steps in all. More is a mistake, which says "too many", unless you give
+`--no-limit`. Within the limits they cost what their facts would if written out: 2,000,000 fields
+take about 5 seconds and 2 GB, and a list of 10,000,000 nodes about 25 seconds and 10 GB.
+
 Many `!=` facts between fields with very few values can encode graph coloring, and a hard case of
-that takes exponential time. So the work is limited, unless you give `--no-limit`. It's counted and
-not timed, so the answer is the same on any machine, and the times here are only a guide.
+that takes exponential time. So that work is limited too, unless you give `--no-limit`. It's counted
+and not timed, so the answer is the same on any machine, and the times here are only a guide.
 
 **The search** gives up after 2 or 3 seconds' worth. The run then exits with 4, prints no map and
 changes no file:
@@ -105,8 +152,8 @@ any image which passes has these properties, which src/meaning.stet spells out:
 
 That proof starts from the facts as they were read, the table of sizes and offsets, and the offsets
 that the builder gave the named objects. So the check wouldn't notice a file or a fact that was
-skipped or misread, or a wrong pointer size or array size. Those are only tested. Nor does the proof
-say that a run ever succeeds or ends.
+skipped or misread, a range or a repeat that was written out wrongly, or a wrong pointer size or
+array size. Those are only tested. Nor does the proof say that a run ever succeeds or ends.
 
 **Proved**
 - The only bytes handed over for saving are those of an image that passed the check, built for the
@@ -120,6 +167,11 @@ say that a run ever succeeds or ends.
   don't overlap, and a union's all start at its first byte.
 - The function that places fields and objects adds no more padding than alignment needs.
 - A stored number or pointer reads back the same, and changes no other bytes.
+- Each `+`, `-`, `*`, `/` and `%` gives the exact answer, with `/` rounding down. It's refused just
+  when the divisor isn't above zero or the answer needs more than 64 bits. Precedence is only
+  tested.
+- A count of values or steps is refused just when it takes the total past its limit. What's counted
+  is only tested, at each limit and one past it.
 
 **Only tested.** Unless a line says otherwise, the tests draw layouts, pointer sizes and facts, and
 compare the program with plain versions that share none of its code.
@@ -136,6 +188,8 @@ compare the program with plain versions that share none of its code.
   numbers are found whenever there are any, is compared with trying every value in small cases.
 - Up to 31 ids that just fill their range are built, and up to 17 that are a value short are shown
   as a conflict, without a long search.
+- Constants, expressions, ranges and repeats give the same bytes, map, conflict and exit code as
+  their facts written out in order. These tests draw the facts, over one set of layouts.
 - No fact is lost to a comment or a line end.
 - The parser, and that sizes and offsets are exactly C's. With 8-byte pointers, a C compiler judges
   300 drawn records, and a C program walks one image.

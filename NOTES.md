@@ -17,6 +17,9 @@ None.
    undecided.
 10. Input that uses constants, expressions, ranges or repeats, within their limits, gives the same
     bytes, map and exit code as its facts written out in order.
+11. Every byte that no fact mentions holds the fill.
+12. The fill never changes the image's size, where an object is, the numbers in my facts, a conflict
+    or the exit code. `--fill 0` gives the same answer as no `--fill`.
 
 ## Other rules
 - `a == b` on two records is refused. `&a == &b` and equal pointers merge them.
@@ -25,9 +28,15 @@ None.
 - An object lies inside another only as a whole field or element of just its type. So a `[2]u8`
   can't be part of a `[4]u8`, and facts that would need that are a conflict.
 - A path that follows a pointer needs its target to exist, even under `&` or `!=`.
-- A pointer is null unless a fact needs an object there. If two that have to differ would both be
-  null, the left one gets a new object, or the right one if the left has to be null. That isn't
-  always the fewest objects possible.
+- A fact mentions the bytes that it reads: each number or pointer that it compares, and each pointer
+  that its paths follow. An address reads nothing, so after just `p == &x` or `p != null`, what `p`
+  points to holds the fill. But `x >= 0` mentions `x`, though it rules out no value.
+- A pointer that a fact mentions is null, whatever the fill, unless a fact needs an object there. So
+  `p == q` alone makes both null. If two that have to differ would both be null, the left one gets a
+  new object, or the right one if the left has to be null. That isn't always the fewest objects
+  possible.
+- If the map has a row for a number or a pointer that no fact mentions, it shows what the fill reads
+  as. A pointer is then a bare address, such as `0x2e2e`, even if an object happens to be there.
 - A number starts at the value in its range that's nearest to zero, and moves only to satisfy
   comparisons with other fields, or a `!=`.
 - The range in the map includes both ends, and takes no account of `!=`.

@@ -12,6 +12,7 @@ import ./verify
 
 pub data Fixture {
   image: Image,
+  fill: u8,  // what's in each byte that no fact mentions
   solution: Solution,
   // of every place that exists, in order, with a whole before its parts
   offsets: Map<PlaceId, Size>,
@@ -22,6 +23,7 @@ pub fn build(
   base: Base,
   order: ByteOrder,
   limit: Int? = usual_limit,
+  fill: u8 = 0,
 ) -> Fixture fails Clash | Undecided | TooLarge uses nothing {
   claim if succeeds { meaning.is_right(description, result.image) }
   claim if succeeds { result.image.base == base and result.image.order == order }
@@ -33,7 +35,7 @@ pub fn build(
   if i128(base) + size - 1 > layouts.address_type.highest { fail TooLarge {} }
 
   named_offsets = List.filled_by(description.objects.size, i => offsets[solution.places.named(i)])
-  var image = Image { base, order, bytes: List.filled(size, u8(0)), named_offsets }
+  var image = Image { base, order, bytes: List.filled(size, fill), named_offsets }
   store_values(edit image, layouts, solution, offsets)
 
   if verify.first_flaw(description, image) is some((position, flaw)) {
@@ -41,7 +43,7 @@ pub fn build(
     panic("the image is wrong{culprit}: {flaw}")
   }
 
-  Fixture { image, solution, offsets }
+  Fixture { image, fill, solution, offsets }
 }
 
 // Returns the offset of each place, and the size of the image.
@@ -66,7 +68,7 @@ fn assign_offsets(layouts: Layouts, places: Places) -> (Map<PlaceId, Size>, Byte
   (offsets, packed.end)
 }
 
-// All other bytes stay zero, so a pointer with no target is null.
+// Stores each number and pointer that a fact mentions, and leaves all other bytes as they are.
 fn store_values(
   edit image: Image,
   layouts: Layouts,
@@ -74,12 +76,13 @@ fn store_values(
   offsets: Map<PlaceId, Size>,
 ) {
   for id, offset in offsets {
-    type_id = solution.places.get(id).type_id
-    if solution.places.present_target(id) is some(target) {
-      address = image.address(offsets[target])
+    place = solution.places.get(id)
+    if place.target is not none {
+      target = solution.places.present_target(id)
+      address = if target is some(object) { image.address(offsets[object]) } else { 0 }
       layouts.address_type.store(edit image.bytes, offset, image.order, address)
     } else if solution.numbers.get(id) is some(choice) {
-      :integer(integer) = layouts.shape(type_id) else panic("only integers are given values")
+      :integer(integer) = layouts.shape(place.type_id) else panic("only integers are given values")
       integer.store(edit image.bytes, offset, image.order, choice.value)
     }
   }

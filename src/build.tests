@@ -50,6 +50,16 @@ test "an image can reach the last address, but not pass it" {
 
 test "nothing declared makes an empty image" { expect image_of("").bytes.is_empty() }
 
+fn dump_of(plan: plans.Plan, image: Image) -> Dump {
+  Dump {
+    plan,
+    base: image.base,
+    is_big_endian: image.order is :big,
+    bytes: image.bytes,
+    named_offsets: image.named_offsets.map(offset => Int(offset)),
+  }
+}
+
 fn overlap(one: Int, one_size: Int, other: Int, other_size: Int) -> Bool {
   one < other + other_size and other < one + one_size
 }
@@ -62,15 +72,7 @@ test "facts that some memory meets are built, aligned, and overlap only where th
     var world = worlds.World(plan, seed)
     facts = List.filled_by(1 + seed % 25, _ => world.true_fact())
     order: ByteOrder = if seed % 2 == 0 { :little } else { :big }
-    image = build(describe_plan(plan, worlds.texts(facts)), 0x10, order).image
-    dump = Dump {
-      plan,
-      base: 0x10,
-      is_big_endian: order is :big,
-      bytes: image.bytes,
-      named_offsets: image.named_offsets.map(offset => Int(offset)),
-    }
-
+    dump = dump_of(plan, build(describe_plan(plan, worlds.texts(facts)), 0x10, order).image)
     for fact in facts { expect dump.meets(fact) }
 
     routes = worlds.routes_in(facts)
@@ -84,6 +86,52 @@ test "facts that some memory meets are built, aligned, and overlap only where th
         }
       }
     }
+  }
+}
+
+// The pointers have two bytes, the first address is 8, and the fill is `.`.
+fn filled(text: Str) -> List<u8> {
+  build(describe(text, :u16), 8, :little, fill: '.').image.bytes
+}
+
+test "a pointer that a fact reads is null if it has no object, and any other holds the fill" {
+  pointers = "let p: [3]*u8\n"
+  expect filled(pointers + each("p[1] == null", "p[1] == p[1]")) == ['.', '.', 0, 0, '.', '.']
+  expect filled(pointers + "p[0] == p[2]") == [0, 0, '.', '.', 0, 0]
+  expect filled(pointers + "p[0] != p[2]") == [14, 0, '.', '.', 0, 0, '.']
+}
+
+test "a number that a fact reads is chosen as ever, even if the fill would have met the fact" {
+  fact = each("n[1] == 0", "n[1] >= 0", "n[1] != 7", "n[1] == n[1]")
+  expect filled("let n: [2]u16\n{fact}") == ['.', '.', 0, 0]
+}
+
+test "taking an address doesn't mention the bytes that are there" {
+  expect filled("let p: *u8\nlet n: u8\n" + each("p == &n", "&*p == &n")) == [10, 0, '.']
+  expect filled("let p: **u8\nlet q: *u8\np == &q") == [10, 0, '.', '.']
+  expect filled("union U \{ a: u8, b: u16 }\nlet u: U\n&u.a != null") == ['.', '.']
+}
+
+test "what's mentioned by one name is mentioned by all" {
+  merge = each("&a == &b", "&b == &a")
+  expect filled("let a: *u8\nlet b: *u8\nb == null\n{merge}") == [0, 0]
+  expect filled("let a: u8\nlet b: u8\nb < 9\n{merge}") == [0]
+}
+
+test "a fill takes the place of zero in just the bytes that no fact reads" {
+  for seed in 0..1200 {
+    plan = plans.for_seed(seed)
+    var world = worlds.World(plan, seed)
+    facts = List.filled_by(seed % 25, _ => world.true_fact())
+    description = describe_plan(plan, worlds.texts(facts))
+    order: ByteOrder = if seed % 2 == 0 { :little } else { :big }
+    plain = build(description, 0x10, order).image
+    mentioned = dump_of(plan, plain).bytes_read_by(facts)
+
+    fill = u8(seed % 256)
+    bytes =
+      List.filled_by(plain.bytes.size, at => if mentioned.has(at) { plain.bytes[at] } else { fill })
+    expect build(description, 0x10, order, fill: fill).image == Image { ..plain, bytes }
   }
 }
 

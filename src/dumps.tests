@@ -53,3 +53,26 @@ fn Dump.value_of(self, side: Side) -> i128 {
 pub fn Dump.meets(self, fact: Statement) -> Bool {
   worlds.compare(@value_of(fact.left), fact.symbol, @value_of(fact.right))
 }
+
+// Returns the offset of each byte that has to be read to tell whether the facts hold. Those are in
+// the pointers that a path follows, and in what it ends at, unless only its address is taken.
+pub fn Dump.bytes_read_by(self, facts: [Statement]) -> Set<Int> {
+  var offsets = Set<Int>()
+  for side in facts.flat_map(fact => [fact.left, fact.right]) {
+    for i, route in side.routes {
+      kind = @plan.kinds[route.type_name]
+      is_read = if i == side.routes.size - 1 {
+        side.role is not :address
+      } else {
+        kind.form is :pointer(_)
+      }
+
+      if not is_read { continue }
+
+      start = @offset_of(route)
+      for at in start..start + kind.size { offsets.add(at) }
+    }
+  }
+
+  offsets
+}

@@ -30,7 +30,7 @@ pub data Place {
   presence: Presence,
   container: Container? = none,
   parts: Map<Size, PlaceId> = Map(),  // just those that a path has entered
-  target: PlaceId? = none,            // what it points to, if it's a pointer
+  target: PlaceId? = none,            // what it points to, if it's a pointer that a fact reads
 }
 
 // Merged places form a tree, whose root holds all that's known about them.

@@ -1,5 +1,6 @@
 // Reads a map as a tester would, and compares it with the image. It calls none of the program's
 // code.
+import codec
 import ./dumps { Dump }
 import ./plans { Plan }
 import ./worlds { Side, Statement }
@@ -57,9 +58,11 @@ pub fn expect_map_matches(
   endian: Str,
   map: Str,
   bytes: [u8],
+  fill: u8 = 0,
 ) {
   lines = map.lines()
-  machine = "{plan.pointer_size}-byte pointers, {endian}-endian"
+  var machine = "{plan.pointer_size}-byte pointers, {endian}-endian"
+  if fill != 0 { machine.add(", filled with 0x{codec.hex([fill])}") }
   expect lines[0] == "{bytes.size.with_noun("byte", "bytes")} at 0x{base.hex(1)}, {machine}"
 
   rows = lines[3..].map(line => row_in(line))
@@ -69,15 +72,20 @@ pub fn expect_map_matches(
 
   named_offsets = plan.names.map(((name, _)) => row_named(rows, name).offset)
   dump = Dump { plan, base, is_big_endian: endian == "big", bytes, named_offsets }
-  for row in rows { expect_row_matches(dump, rows, row) }
-  expect_rows_explain_bytes(plan, rows, bytes)
+  mentioned = dump.bytes_read_by(facts)
+  for row in rows {
+    expect_row_matches(dump, rows, row, is_mentioned: mentioned.has(row.offset))
+  }
+
+  expect_rows_explain_bytes(plan, rows, bytes, fill)
+  for at, byte in bytes { expect byte == fill or mentioned.has(at) }
   for fact in facts { expect dump.meets(fact) }
   for side in facts.flat_map(fact => [fact.left, fact.right]) {
     expect_path_has_rows(dump, rows, side)
   }
 }
 
-fn expect_row_matches(dump: Dump, rows: [Row], row: Row) {
+fn expect_row_matches(dump: Dump, rows: [Row], row: Row, is_mentioned: Bool) {
   kind = dump.plan.kinds[row.type_name]
   expect row.address == dump.base + row.offset and row.address % kind.alignment == 0
   expect row.size == kind.size
@@ -96,7 +104,9 @@ fn expect_row_matches(dump: Dump, rows: [Row], row: Row) {
     :pointer(target) => {
       stored = dump.value_at(row.offset, row.type_name)
       expect (row.value == ["null"]) == (stored == 0)
-      if stored != 0 {
+      if stored != 0 and not is_mentioned {
+        expect row.value == ["0x{u64(stored).hex(1)}"]
+      } else if stored != 0 {
         expect row.value.size == 1 and row.value[0].starts_with("&")
         expect look_up(dump.plan, rows, row.value[0][1..]) == (Int(stored - dump.base), target)
       }
@@ -112,8 +122,8 @@ fn range_in(row: Row) -> (i128, i128) {
   (number_in(low), number_in(high else ""))
 }
 
-// Each byte is in just one outermost object, and is zero unless a row gives it a value.
-fn expect_rows_explain_bytes(plan: Plan, rows: [Row], bytes: [u8]) {
+// Each byte is in just one outermost object, and holds the fill unless a row gives it a value.
+fn expect_rows_explain_bytes(plan: Plan, rows: [Row], bytes: [u8], fill: u8) {
   var end = 0, unexplained = copy bytes
   for row in rows {
     is_part = row.name.contains(".") or row.name.contains("[")
@@ -123,11 +133,11 @@ fn expect_rows_explain_bytes(plan: Plan, rows: [Row], bytes: [u8]) {
     }
 
     if plan.kinds[row.type_name].parts().is_empty() {
-      for at in row.offset..row.offset + row.size { unexplained[at] = 0 }
+      for at in row.offset..row.offset + row.size { unexplained[at] = fill }
     }
   }
 
-  expect end == bytes.size and unexplained.all(byte => byte == 0)
+  expect end == bytes.size and unexplained.all(byte => byte == fill)
 }
 
 // Each number and pointer on a path has a row. The made-up memory meets the facts too, so the range

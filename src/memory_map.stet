@@ -2,6 +2,7 @@
 import unicode
 import ./build { Fixture }
 import ./description { Description }
+import ./integers { Integer }
 import ./layouts { Layouts }
 import ./places { PlaceId, Places }
 
@@ -33,7 +34,8 @@ pub fn render(description: Description, fixture: Fixture) -> Text {
 
   machine = "{layouts.address_type.size}-byte pointers, {image.order.name}-endian"
   heading = "{image.bytes.size.with_noun("byte", "bytes")} at 0x{image.base.hex(1)}, {machine}"
-  "{heading}\n\n{unicode.format_table(rows, [:right, :right, :right])}"
+  fill_note = if fixture.fill == 0 { "" } else { ", filled with 0x{fixture.fill.hex(2)}" }
+  "{heading}{fill_note}\n\n{unicode.format_table(rows, [:right, :right, :right])}"
 }
 
 fn names_by_place(description: Description, places: Places) -> Map<PlaceId, List<Text>> {
@@ -67,19 +69,25 @@ fn labels_for(
   labels
 }
 
+// What no fact mentions is shown as its bytes read, which depends on the fill.
 fn value_text(layouts: Layouts, fixture: Fixture, labels: Map<PlaceId, Text>, id: PlaceId) -> Text {
   places = fixture.solution.places
   match layouts.shape(places.get(id).type_id) {
     :pointer(_) => {
-      target = places.present_target(id) else return "null"
-      "&{labels[target]}"
+      if places.present_target(id) is some(target) { return "&{labels[target]}" }
+      address = stored_at(fixture, id, layouts.address_type)
+      if address == 0 { "null" } else { "0x{u64(address).hex(1)}" }
     }
-    :integer(_) => {
-      choice = fixture.solution.numbers.get(id) else return "0"
+    :integer(integer) => {
+      choice = fixture.solution.numbers.get(id) else return "{stored_at(fixture, id, integer)}"
       range = choice.range
       if range.low == range.high { return "{choice.value}" }
       "{choice.value} in {range.low}..{range.high}"
     }
     :array(_, _, _) | :record(_) | :undefined(_) => ""
   }
+}
+
+fn stored_at(fixture: Fixture, id: PlaceId, integer: Integer) -> i128 {
+  integer.load(fixture.image.bytes, fixture.offsets[id], fixture.image.order)
 }

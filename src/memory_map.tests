@@ -40,6 +40,39 @@ test "the map shows objects, names, pointers and narrowed ranges" {
     """
 }
 
+test "what no fact mentions is shown as the fill reads" {
+  description = describe(
+    """
+      struct Node \{ key: i16, next: *Node, prev: *Node }
+      let node: Node
+      let wild: *Node
+      let key: *i16
+      let size: *u16
+      node.next == null
+      &node.prev != null
+      key == &node.key
+      size != null
+      """,
+    :u16,
+  )
+
+  // The fill happens to spell the address of `node`.
+  expect render(description, build.build(description, 0xa8a8, :big, fill: 0xa8)) == """
+    14 bytes at 0xa8a8, 2-byte pointers, big-endian, filled with 0xa8
+
+    offset  address  size  name       type   value
+         0   0xa8a8     6  node       Node
+         0   0xa8a8     2  node.key   i16    -22360
+         2   0xa8aa     2  node.next  *Node  null
+         4   0xa8ac     2  node.prev  *Node  0xa8a8
+         6   0xa8ae     2  wild       *Node  0xa8a8
+         8   0xa8b0     2  key        *i16   &node.key
+        10   0xa8b2     2  size       *u16   &#1
+        12   0xa8b4     2  #1         u16    43176
+
+    """
+}
+
 test "a drawn map agrees with its image, and leads a tester to each fact" {
   for seed in 0..1200 {
     plan = plans.for_seed(seed)
@@ -51,8 +84,10 @@ test "a drawn map agrees with its image, and leads a tester to each fact" {
     base =
       u64(if seed % 4 < 2 { 8 + 8 * seed } else { (i128(1) << (8 * plan.pointer_size)) - 0x4000 })
     description = describe_plan(plan, worlds.texts(facts))
-    fixture = build.build(description, base, order)
-    map = render(description, fixture)
-    expect_map_matches(plan, facts, base, order.name, map, fixture.image.bytes)
+    for fill in [0, u8(1 + seed % 255)] {
+      fixture = build.build(description, base, order, fill: fill)
+      map = render(description, fixture)
+      expect_map_matches(plan, facts, base, order.name, map, fixture.image.bytes, fill)
+    }
   }
 }

@@ -33,6 +33,7 @@ data Options {
   base: Text?,
   pointer_size: PointerSize = 8,  // 2, 4 or 8
   endian: ByteOrder = :little,    // the byte order
+  fill: Text = "0",               // what to put in each byte that no fact mentions, from 0 to 255
   // lift the limits on ranges and repeats, on the search (exit code 4) and on
   // leaving out the facts that a conflict doesn't need
   no_limit: Bool,
@@ -43,7 +44,8 @@ Options is cli.Cli {
   out as "-o --out IMAGE",
   base as "--base ADDRESS",
   pointer_size as "--pointer-size BYTES",
-  endian as "--endian"
+  endian as "--endian",
+  fill as "--fill BYTE"
 }
 
 type Files = List<cli.FileOrDash> where it.size > 0
@@ -66,6 +68,8 @@ const undecided_message =
   "undecided: no image and no conflict was found within the limit (--no-limit searches on)"
 
 fn parse_base(text: Str) -> Base? { Base.of(try tokens.parse_number(text)) }
+
+fn parse_fill(text: Str) -> u8? { u8.of(try tokens.parse_number(text)) }
 
 fn read_description(options: Options) -> Description {
   var reader = Reader.new(address_type(options.pointer_size), is_limited: not options.no_limit)
@@ -139,9 +143,11 @@ fn run(options: Options) {
 
   base = parse_base(options.base_text())
     else fail Failure.bad_input("--base must be a multiple of 8, and not 0")
+  fill =
+    parse_fill(options.fill) else fail Failure.bad_input("--fill must be a number from 0 to 255")
   description = read_description(options)
   limit: Int? = if options.no_limit { none } else { usual_limit }
-  fixture = build.build(description, base, options.endian, limit) catch e {
+  fixture = build.build(description, base, options.endian, limit, fill) catch e {
     fail match e {
       Clash(_) => Failure.conflict(conflict.isolate(description, limit).report(description))
       Undecided(_) => Failure.undecided

@@ -51,6 +51,13 @@ printf DCBA > letters
 "$PROGRAM" word -o /dev/stdout 2> err | cmp letters -
 expect_text err 1094861636
 
+printf 'struct R { tag: u8, len: u16, note: [3]u8 }\nlet r: R\nr.tag == 65\nr.len == 0x4342\n' > record
+printf A.BC.... > dotted
+"$PROGRAM" record -o /dev/stdout --fill 0x2e 2> err | cmp dotted -
+expect_text err 'filled with 0x2e'
+expect_exit 2 "$PROGRAM" record --fill ''
+expect_text err --fill
+
 expect_exit 2 "$PROGRAM" missing
 expect_text err 'no such file or folder'
 

@@ -27,6 +27,12 @@ pub fn build(
 ) -> Fixture fails Clash | Undecided | TooLarge uses nothing {
   claim if succeeds { meaning.is_right(description, result.image) }
   claim if succeeds { result.image.base == base and result.image.order == order }
+  claim if succeeds { result.fill == fill }
+  claim if succeeds {
+    every at, byte in result.image.bytes {
+      byte == fill or is_in_a_value(description.layouts, result.solution, result.offsets, at)
+    }
+  }
 
   layouts = description.layouts
   var budget = Budget.new(limit)
@@ -66,6 +72,21 @@ fn assign_offsets(layouts: Layouts, places: Places) -> (Map<PlaceId, Size>, Byte
   }
 
   (offsets, packed.end)
+}
+
+// Whether a byte is part of a pointer or a number that the solver gave a value.
+spec fn is_in_a_value(
+  layouts: Layouts,
+  solution: Solution,
+  offsets: Map<PlaceId, Size>,
+  at: Int,
+) -> Bool {
+  any id, offset in offsets {
+    place = solution.places.get(id)
+    (place.target is not none and offset <= at < offset + layouts.address_type.size)
+      or (solution.numbers.has(id)
+        and offset <= at < offset + meaning.size_of(layouts, place.type_id))
+  }
 }
 
 // Stores each number and pointer that a fact mentions, and leaves all other bytes as they are.

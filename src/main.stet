@@ -132,10 +132,12 @@ fn run(options: Options) {
 
   claim if succeeds and options.out is some(out) { save_image(out) returned _ }
 
-  // The image is for the base and the byte order that were asked for, and is the one that's mapped.
+  // The image has the base, byte order and fill that were asked for, and is the one that's mapped.
   claim every build.build returned fixture {
     fixture.image.base == parse_base(options.base_text()) and fixture.image.order == options.endian
   }
+
+  claim every build.build returned fixture { fixture.fill == parse_fill(options.fill) }
 
   claim before memory_map.render(_, mapped) {
     last build.build returned fixture and identical(mapped, fixture)

@@ -18,6 +18,11 @@ awk 'BEGIN {
 timeout 60 "$PROGRAM" list -o image > map
 [ "$(wc -c < image)" -eq 320000 ]
 
+# A fill changes only zeros: 7 bytes of padding in each node, and the link at each end of the list.
+timeout 60 "$PROGRAM" list -o filled --fill 0xff > map
+[ "$(wc -c < filled)" -eq 320000 ]
+[ "$(cmp -l image filled | awk '{ n[$2 " " $3]++ } END { for (k in n) print k, n[k] }')" = '0 377 70016' ]
+
 # One more fact conflicts with just four of those 40,000.
 echo 'n5000.key > n5002.key' > wrong
 code=0

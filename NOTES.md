@@ -1,7 +1,9 @@
 # Notes
 
 ## Open questions about the spec
-None.
+- Does "the fill never changes the exit code" cover running out of memory? It's taken not to. Zeros
+  that are never touched take up no memory, but any other fill does. So an image that's larger than
+  the free memory may be built with a fill of 0, and be stopped with any other.
 
 ## Rules that must always hold
 1. Every fact that I stated is true of the bytes that I get, for every value in its ranges.

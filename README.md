@@ -42,8 +42,20 @@ is 0x10000 by default, or 0x1000 with 2-byte pointers. Without `-o`, only the ma
 the image goes to the same file or pipe as standard output, as with `-o /dev/stdout`, the map goes
 to standard error.
 
+`--fill BYTE` puts junk in every byte that no fact mentions, so that wrong code can't pass by
+finding a zero there. That's padding, the rest of a union, and each number or pointer that no fact
+compares or follows, even if one takes its address. BYTE is from 0 to 255, written as for `--base`,
+and is 0 by default. The objects stay where they are, and the numbers and null pointers in your
+facts stay as they are. If the fill isn't 0, the map's first line ends with it:
+
+    $ printf 'let a: [4]u8\na[1] == 65\n' | tmp/fixture - -o a.bin --fill 0x2e | head -n 1
+    4 bytes at 0x10000, 8-byte pointers, little-endian, filled with 0x2e
+    $ cat a.bin
+    .A..
+
 It exits with 1 for a conflict, 2 for a mistake in the input or the options, 3 if it can't write,
-4 if it's undecided, and 102 if memory runs out. The whole image is built in memory.
+4 if it's undecided, and 102 if memory runs out. The whole image is built in memory. Untouched zeros
+take up none, but any other fill does, so an image of 4 GB then needs 4 GB.
 
 ## The input
 Each statement has its own line, which ends with LF, CR LF or CR, and `#` starts a comment. A name
@@ -61,7 +73,7 @@ is declared before it's used, except that a pointer can name a record that comes
 | `queue.next == &task.link`, `&n == &row[1]` | Placing one object inside another |
 
 Records are laid out as in C, with each integer and pointer aligned to its own size. There are no
-bit fields, packed records, floats or casts. A byte that no fact mentions is zero.
+bit fields, packed records, floats or casts. A byte that no fact mentions holds the fill.
 
 A list of 100,000 nodes with 500,000 facts builds in about 2 seconds. Isolating a conflict solves
 parts of the input again and again, which takes a second or so among 50,000 facts. A few dozen ids
@@ -160,6 +172,8 @@ array size. Those are only tested. Nor does the proof say that a run ever succee
   base and byte order that were asked for. The map is drawn from that same build. Reading the
   options, choosing the default base, and the one-line function that passes the bytes to the file,
   are only tested.
+- Every byte holds the fill that was asked for, unless it's in a number or a pointer that the solver
+  gave a value. That those are just the ones that the facts mention is only tested.
 - A run that ends in a conflict, a mistake or "undecided" writes no file, and one with `-o` that
   succeeds has saved its image.
 - Building an image and isolating a conflict use no clock, no random numbers and no files.
@@ -183,7 +197,9 @@ compare the program with plain versions that share none of its code.
   built whatever the limit, and hard input gets an answer. With `RUN_SECONDS=10`, the scripts in
   test/ and slow/ check that a real build gives those answers in time.
 - The map agrees with the image: each address, size, value and pointer target, and where each named
-  object is. A byte that it gives no value is zero.
+  object is. A byte that it gives no value holds the fill.
+- A fill takes the place of zero in just the bytes that no fact mentions, and changes nothing else
+  in the image. That it changes no conflict or exit code is tested over one set of layouts.
 - A range in the map allows the value that a made-up memory has. That ranges are exact, and that
   numbers are found whenever there are any, is compared with trying every value in small cases.
 - Up to 31 ids that just fill their range are built, and up to 17 that are a value short are shown

@@ -38,7 +38,8 @@
   new object, or the right one if the left has to be null. That isn't always the fewest objects
   possible.
 - If the map has a row for a number or a pointer that no fact mentions, it shows what the fill reads
-  as. A pointer is then a bare address, such as `0x2e2e`, even if an object happens to be there.
+  as. Unless the fill is 0, a pointer is then a bare address, such as `0x2e2e`, even if an object
+  happens to be there.
 - A number starts at the value in its range that's nearest to zero, and moves only to satisfy
   comparisons with other fields, or a `!=`.
 - The range in the map includes both ends, and takes no account of `!=`.

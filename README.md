@@ -158,34 +158,36 @@ any image which passes has these properties, which src/meaning.stet spells out:
 - Every named object, all that a fact's path passes through, and the target of every pointer that a
   fact compares and that isn't null, is aligned and wholly inside the image.
 - No union is entered by two different members, whichever paths lead to it.
-- If two of those objects share a byte, one is wholly inside the other, and is at that same place in
-  it in every image that meets the facts.
+- If two of those objects share a byte, one is wholly inside the other, and the facts leave it
+  nowhere else to be.
 - Every byte belongs to one of those objects, so there's no padding between them.
 
-That proof starts from the facts as they were read, the table of sizes and offsets, and the offsets
-that the builder gave the named objects. So the check wouldn't notice a file or a fact that was
-skipped or misread, a range or a repeat that was written out wrongly, or a wrong pointer size or
-array size. Those are only tested. Nor does the proof say that a run ever succeeds or ends.
-
 **Proved**
-- The only bytes handed over for saving are those of an image that passed the check, built for the
-  base and byte order that were asked for. The map is drawn from that same build. Reading the
-  options, choosing the default base, and the one-line function that passes the bytes to the file,
-  are only tested.
-- Every byte holds the fill that was asked for, unless it's in a number or a pointer that the solver
-  gave a value. That those are just the ones that the facts mention is only tested.
+- Only an image that passed the check is saved. It has the base and byte order that you asked for,
+  and the map is drawn from that same image.
 - A run that ends in a conflict, a mistake or "undecided" writes no file, and one with `-o` that
   succeeds has saved its image.
+- Every byte holds the fill that you asked for, apart from the numbers and pointers that the solver
+  set. That it sets just those that your facts mention is only tested.
 - Building an image and isolating a conflict use no clock, no random numbers and no files.
-- When a record is defined, each field is aligned and inside it. A struct's fields are in order and
-  don't overlap, and a union's all start at its first byte.
-- The function that places fields and objects adds no more padding than alignment needs.
+- Each field is aligned and inside its record. A struct's fields are in order and don't overlap, and
+  a union's all start at its first byte. That a record has no more padding than in C is only tested.
 - A stored number or pointer reads back the same, and changes no other bytes.
 - Each `+`, `-`, `*`, `/` and `%` gives the exact answer, with `/` rounding down. It's refused just
-  when the divisor isn't above zero or the answer needs more than 64 bits. Precedence is only
-  tested.
-- A count of values or steps is refused just when it takes the total past its limit. What's counted
-  is only tested, at each limit and one past it.
+  when the divisor isn't above zero or the answer needs more than 64 bits, apart from its sign.
+- Without `--no-limit`, a range or a repeat is refused just when its count takes the total past the
+  limit. That the count is right is only tested, at each limit and one past it.
+
+**Where the check and the proofs stop.** They take the following on trust, so it's only tested:
+- Reading your options and files. That includes the default base, the precedence of operators, and
+  writing out ranges and repeats. The check wouldn't notice a fact that was skipped or misread.
+- The size and alignment of pointers and arrays.
+- What the map says. The check finds the named objects where the builder put them, and doesn't read
+  the map.
+- The last step of saving, which passes the checked bytes to the file.
+
+Nor is it proved that a conflict is real, that a run ever succeeds or ends, or how much time and
+memory it takes.
 
 **Only tested.** Unless a line says otherwise, the tests draw layouts, pointer sizes and facts, and
 compare the program with plain versions that share none of its code.

@@ -69,3 +69,70 @@ README.md or NOTES.md already names each of these. I tried them, and they could 
   mixed line ends, text that isn't UTF-8, empty input, and the same file twice.
 - Saving through links, over an input, to a pipe, a folder and standard output, and printing the
   map to a full or closed output.
+
+## 2027-01-09, a second look, at b56516d
+The code is as it was above, so those bugs are still open. I found two more, both in time taken, and
+neither needs a `!=`. I found no wrong image or conflict.
+
+### Bugs, worst first
+
+**1. A table of blocks in order takes minutes, or under a second if two lines change places.**
+
+    const N = 100000
+    struct Block { start: u32, end: u32 }
+    let b: [N]Block
+    for i in 1..N - 1: b[i - 1].end <= b[i].start
+    for i in 0..N - 1: b[i].end == b[i].start + 16
+
+It should be built in about a second. With the last two lines swapped, the program writes the same
+bytes in 0.6 s. As above it took 9 minutes, and no limit cut it short. README.md says that 2,000,000
+fields take about 5 seconds, and warns of minutes only where fields have just a few values each.
+
+| N | As above | Swapped |
+|-|-|-|
+| 10,000 | 5.5 s | 0.06 s |
+| 50,000 | 140 s | 0.3 s |
+| 100,000 | 544 s | 0.6 s |
+
+A user can't tell which way to write it. With N = 20,000, each of these takes about 24 s, where the
+swapped input takes 0.14 s:
+- The swapped input, with its equation turned round: `b[i].start + 16 == b[i].end`.
+- Sizes that vary, `b[i].start < b[i].end <= b[i].start + 16`, with the lines in either order.
+- Blocks that go down, `b[i].end <= b[i - 1].start`, with the lines in either order.
+
+A plain array can do it too. 100,000 `u32` times with `t[i - 1] < t[i]` and `t[i] <= t[i - 2] + 100`
+took 111 s.
+
+**2. Leaving out the facts that a conflict doesn't need runs far past its limit.** Take the input of
+bug 1 with N = 49000, and add:
+
+    let p: *Block
+    p == &b[0]
+    p == null
+
+There are 98,001 facts, so README.md says that this work stops after about 3 seconds' worth. The run
+took 38 s, and then showed all 98,001 facts, with "some of these facts may not be needed". Only the
+last two conflict, and they compare no numbers. With the `for` lines swapped, it shows just those
+two in 1.9 s.
+
+### For the owner to decide
+- **Ten ids that are a value short are undecided if their range starts at a field.** With
+  `first: u32`, ten `u32` ids that all differ, and `first <= id[i] < first + 9` for each, the run
+  exits with 4. With `100` in place of `first`, it shows the conflict in 0.01 s. `--no-limit` takes
+  26 s, and I stopped it after 250 s for eleven ids. The answer isn't wrong, but README.md says that
+  up to 17 ids that are a value short are shown as a conflict, and doesn't say that the range has
+  to be fixed.
+
+### What I tried that held
+- 900 drawn tables of 20,000 records, with comparisons between neighbors and no `!=`, for time. The
+  17 that ran past 8 s led to bug 1. I didn't look into each one.
+- 2,500 drawn tables of ids that all differ, with more rules. None panicked. Nine were undecided,
+  and each of those is short of values.
+- Permutations of up to 256 with pinned, paired, heap or zigzag rules, and up to 1,990 ids likewise.
+  The slowest, 1,990 that just fill their range or are sorted, took 23 s.
+- 100,000 each of names, constants, record types, fields in one record, `for` lines and sides in one
+  chain. Intrusive lists, trees and mass merges of that size, and cycles of a million that collapse.
+- 30,000 damaged inputs, for a panic or stray output, and 5,000 drawn expressions against Python.
+- Appending the image to a standard stream, process substitution, a closed standard input, a file
+  name of 255 bytes or not in UTF-8, options given twice, and eight runs saving to one file.
+  `-o /dev/fd/3` works if that file is empty. Otherwise it's refused, and the file is left alone.

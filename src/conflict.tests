@@ -193,3 +193,20 @@ test "a conflict shows just those of a line's facts that it needs, in order, wit
         in:9: 4 <= count <= 5
       """
 }
+
+test "leaving facts out stops at its limit, even in the middle of a trial" {
+  description = describe("""
+    const N = 2000
+    struct Block \{ start: u32, end: u32 }
+    let b: [N]Block
+    for i in 1..N - 1: b[i - 1].end <= b[i].start
+    for i in 0..N - 1: b[i].end == b[i].start + 16
+    let p: *Block
+    p == &b[0]
+    p == null
+    """)
+  var isolation = Isolation { description, budget: Budget.new(none, total_limit: 1_000_000) }
+  _ = isolation.needed_among([], description.all_facts())
+  expect not isolation.is_sure
+  expect isolation.budget.spent <= 1_000_000
+}

@@ -33,11 +33,12 @@ pub const usual_limit = 2_200_000_000
 // A limit that's none is lifted.
 pub type Budget {
   search_limit: Int?,  // for the next search
-  total_limit: Int?,   // for all that's spent
+  total_limit: Size?,  // for all that's spent
   pub readonly spent: Int = 0,
 }
+  claim if @total_limit is some(limit) { @spent <= limit }
 
-pub fn Budget.new(search_limit: Int?, total_limit: Int? = none) -> Budget {
+pub fn Budget.new(search_limit: Int?, total_limit: Size? = none) -> Budget {
   Budget { search_limit, total_limit }
 }
 

@@ -1,7 +1,7 @@
 // Limits the work of a run. Work is counted and never timed, so the same input always gets the same
 // answer.
 
-// A search reached its limit before it could tell whether the facts can hold.
+// A limit was reached before the solver could tell whether the facts can hold.
 pub data Undecided {}
 
 // The costs were fitted to measured times, at about a nanosecond for each unit. They have to stay
@@ -42,7 +42,16 @@ pub fn Budget.new(search_limit: Int?, total_limit: Size? = none) -> Budget {
   Budget { search_limit, total_limit }
 }
 
-pub fn Budget.spend(edit self, task: Task, count: Int) { @spent += task.cost * count }
+// Fails if the total limit doesn't cover the work, so no loop that's counted can run past it.
+pub fn Budget.spend(edit self, task: Task, count: Int) fails Undecided {
+  total = @spent + task.cost * count
+  if @total_limit is some(limit) and total > limit {
+    @spent = limit
+    fail Undecided {}
+  }
+
+  @spent = total
+}
 
 pub fn Budget.is_used_up(self) -> Bool { @total_limit is some(limit) and @spent >= limit }
 

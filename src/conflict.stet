@@ -35,17 +35,15 @@ fn isolate_within(description: Description, take budget: Budget) -> Conflict {
   Conflict { facts, clash: clash_in(description, facts), is_minimal: isolation.is_sure }
 }
 
-// These facts are known to conflict. Only numbers take a search, so that needn't be repeated.
+// These facts are known to conflict. If their places don't clash, then their numbers must.
 fn clash_in(description: Description, facts: [Size]) -> Clash {
-  var nothing = Budget.new(0, total_limit: 0)
-  _ = solve.solve(description, facts, edit nothing) catch e {
-    return match e {
-      Clash(clash) => clash
-      Undecided(_) => :no_values
-    }
+  var budget = Budget.new(none)
+  _ = solve.make_places(description, facts, edit budget) catch e {
+    Clash(clash) = e else panic("this budget has no limit")
+    return clash
   }
 
-  panic("the facts that were kept still conflict")
+  :no_values
 }
 
 type Isolation {

@@ -26,7 +26,7 @@ pub fn choose_values(
     match search.step(edit budget) {
       :solved(values) => return values
       :impossible => return none
-      :unfinished => if budget.is_used_up() { fail Undecided {} }
+      :unfinished => {}
     }
   }
 
@@ -56,7 +56,7 @@ fn race(problem: Problem, edit budget: Budget) -> Outcome {
   loop {
     is_search_next = search.work <= trials.work()
     outcome = if is_search_next { search.step(edit budget) } else { trials.step(edit budget) }
-    if outcome is not :unfinished or budget.is_used_up() { return outcome }
+    if outcome is not :unfinished { return outcome }
 
     if not search.has_gone_back or trials.is_advancing() {
       spent_before = budget.spent

@@ -14,11 +14,22 @@ pub data Choice { value: i128, range: Range }
 pub data Solution { places: Places, numbers: Map<PlaceId, Choice> }
 
 // A Number whose path has been followed.
-type Term { place: PlaceId?, constant: i128 }
+pub type Term { place: PlaceId?, constant: i128 }
 
 // `chosen` has positions in Description.facts.
 pub fn solve(description: Description, chosen: [Size], edit budget: Budget) -> Solution
     fails Clash | Undecided {
+  (places, relations) = make_places(description, chosen, edit budget)
+  numbers = choose_numbers(description.layouts, places, relations, edit budget)
+  Solution { places, numbers }
+}
+
+// Returns the places that the facts need, and the comparisons between the numbers among them.
+pub fn make_places(
+  description: Description,
+  chosen: [Size],
+  edit budget: Budget,
+) -> (Places, List<(Term, Relation, Term)>) fails Clash | Undecided {
   layouts = description.layouts
   var places = Places.new(description)
   budget.spend(:name_object, places.count())
@@ -53,8 +64,7 @@ pub fn solve(description: Description, chosen: [Size], edit budget: Budget) -> S
   differences.sort_by(((left, right)) => left is not none and right is not none)
   for (left, right) in differences { places.make_different(left, right) }
 
-  numbers = choose_numbers(layouts, places, relations, edit budget)
-  Solution { places, numbers }
+  (places, relations)
 }
 
 fn term_for(edit places: Places, layouts: Layouts, number: Number) -> Term {

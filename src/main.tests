@@ -325,6 +325,31 @@ test "short forms give the bytes, map, conflict and exit code of their facts wri
   })
 }
 
+const three_blocks = "const N = 3\nstruct Block \{ start: u32, end: u32 }\nlet b: [N]Block\n"
+
+test "blocks that go down have exact ranges" with scenarios {
+  facts = """
+    for i in 1..N - 1: b[i].end <= b[i - 1].start
+    for i in 0..N - 1: b[i].start + 16 == b[i].end
+    """
+  map = """
+    24 bytes at 0x10000, 8-byte pointers, little-endian
+
+    offset  address  size  name        type      value
+         0  0x10000    24  b           [3]Block
+         0  0x10000     4  b[0].start  u32       32 in 32..4294967279
+         4  0x10004     4  b[0].end    u32       48 in 48..4294967295
+         8  0x10008     4  b[1].start  u32       16 in 16..4294967263
+        12  0x1000c     4  b[1].end    u32       32 in 32..4294967279
+        16  0x10010     4  b[2].start  u32       0 in 0..4294967247
+        20  0x10014     4  b[2].end    u32       16 in 16..4294967263
+
+    """
+  with_tool(() => {
+    expect run_command("-", input: three_blocks + facts) == CommandResult { stdout: map }
+  })
+}
+
 const record_file = """
   struct R \{ tag: u8, len: u16, note: [3]u8 }
   let r: R

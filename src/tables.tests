@@ -1,5 +1,6 @@
 // Long tables, whose cost has to be in step with their length however they're written. Work is
 // counted and not timed here, and test/large_tables.sh has the real sizes.
+import random { Rng }
 import ./budget { Budget, usual_limit }
 import ./helpers { describe }
 import ./solve { Solution }
@@ -34,4 +35,69 @@ test "times that rise, but not too quickly, count up from 0" {
   facts =
     in_either_order("for i in 1..4999: t[i - 1] < t[i]", "for i in 2..4999: t[i] <= t[i - 2] + 100")
   expect sorted_numbers("let t: [5000]u32\n{facts}") == List.filled_by(5000, i => i)
+}
+
+// A made-up table of records with three fields, whose numbers rise or fall evenly along it.
+type Table { rng: Rng, slope: Int, offsets: List<Int> }
+
+const row_count = 1000
+
+fn Table.new(seed: Int) -> Table {
+  var rng = random.new(seed)
+  Table { slope: rng.below(11) - 5, offsets: List.filled_by(3, _ => rng.below(5)), rng }
+}
+
+fn Table.value(self, row: Int, field: Int) -> Int { 100_000 + @slope * row + @offsets[field] }
+
+// States a rule that's true of the table, for each row from `first`. `gap` is how far `left` is
+// above `right` there. The sides may be either way round, and the rows in any order.
+fn Table.rule(edit self, first: Int, left: Str, right: Str, gap: Int) -> Text {
+  slack = [0, 0, 1, 2, 100][@rng.below(5)]
+  (symbol, turned, offset) = match @rng.below(5) {
+    0 => ("==", "==", gap)
+    1 | 2 => (">=", "<=", gap - slack)
+    else => ("<=", ">=", gap + slack)
+  }
+
+  fact = if @rng.below(2) == 0 {
+    "{left} {symbol} {right} + {offset}"
+  } else {
+    "{right} + {offset} {turned} {left}"
+  }
+
+  count = row_count - first
+  stride = [1, count - 1, 389][@rng.below(3)]
+  "for k in 0..{count - 1}: " + fact.replace("#", "({first} + k * {stride} % {count})")
+}
+
+fn Table.rule_between_neighbors(edit self) -> Text {
+  (one, other, distance) = (@rng.below(3), @rng.below(3), @rng.below(3))
+  gap = @value(distance, one) - @value(0, other)
+  @rule(distance, "t[#][{one}]", "t[# - {distance}][{other}]", gap)
+}
+
+// Returns facts that the table meets. Some pin a field, or compare two numbers with every row.
+fn Table.facts(edit self) -> Text {
+  var lines = List.filled_by(2 + @rng.below(4), _ => @rule_between_neighbors())
+  if @rng.below(2) == 0 {
+    row = [0, row_count / 2, row_count - 1][@rng.below(3)]
+    lines.push("t[{row}][0] == {@value(row, 0)}")
+  }
+
+  if @rng.below(3) == 0 {
+    lines.push("for i in 0..{row_count - 1}: base <= t[i][0] <= top")
+    lines.push("top <= base + 10_000")
+  }
+
+  @rng.shuffle(edit lines)
+  integer = ["u32", "i32"][@rng.below(2)]
+  "let t: [{row_count}][3]{integer}\nlet base: u32\nlet top: u32\n" + lines.join("\n")
+}
+
+test "a table with any rules between its neighbors is solved in step with its length" {
+  first_seed = each(0, 100, 200)
+  for seed in first_seed..first_seed + 100 {
+    var drawn = Table(seed)
+    expect solve_in_step(drawn.facts()) succeeds
+  }
 }

@@ -10,79 +10,125 @@ pub fn Range.nearest_zero(self) -> i128 { i128(0).clamp(@low, @high) }
 // Says that `upper >= lower + least`, for two variables. `least` may be negative.
 pub data Gap { lower: Size, upper: Size, least: i128 }
 
+// In a mirror, each value is negated.
+pub fn Range.mirrored(self) -> Range { Range { low: -@high, high: -@low } }
+pub fn Gap.mirrored(self) -> Gap { Gap { lower: @upper, upper: @lower, least: @least } }
+
 // Returns the lowest and the highest value that each variable has in any solution, or none if there
 // is no solution. All of the lowest values together are a solution, and so are all of the highest.
 pub fn narrow(ranges: [Range], gaps: [Gap], edit budget: Budget) -> List<Range>? {
-  lows = try raise(ranges.map(range => range.low), gaps, edit budget)
-  if range_is_exceeded(ranges, lows) { return none }
+  lows = try lowest_values(ranges, gaps, edit budget)
 
   // The highest values are the lowest values of the same problem, seen in a mirror.
-  mirrored = gaps.map(gap => Gap { ..gap, lower: gap.upper, upper: gap.lower })
-  negated_highs = try raise(ranges.map(range => -range.high), mirrored, edit budget)
+  mirrored = gaps.map(gap => gap.mirrored())
+  negated_highs = try lowest_values(ranges.map(range => range.mirrored()), mirrored, edit budget)
   List.filled_by(ranges.size, i => Range { low: lows[i], high: -negated_highs[i] })
 }
 
-fn range_is_exceeded(ranges: [Range], values: [i128]) -> Bool {
-  for i, range in ranges {
-    if values[i] > range.high { return true }
-  }
-
-  false
-}
-
-// Raises values as little as it can to keep every gap. Returns none if the gaps form a loop that no
-// values could keep, such as `a < b < a`.
+// Returns the lowest values that keep every gap. Returns none if one would be above its range, or
+// the gaps form a loop that no values could keep, such as `a < b < a`.
 //
-// This is the Bellman-Ford algorithm. It sweeps both ways through a depth-first order, so a chain
-// of any length settles in a few sweeps.
-pub fn raise(take values: List<i128>, gaps: [Gap], edit budget: Budget) -> List<i128>? {
-  budget.spend(:sort_rule, values.size + gaps.size)
-  var sweep = in_depth_first_order(values.size, gaps)
-  var raised_by: List<Size?> = List.filled(values.size, none)
-  loop {
-    budget.spend(:sweep_rule, values.size + gaps.size)
-    var has_changed = false
-    for gap in sweep {
-      needed = values[gap.lower] + gap.least
-      if values[gap.upper] < needed {
-        values[gap.upper] = needed
-        raised_by[gap.upper] = gap.lower
-        has_changed = true
-      }
-    }
-
-    if not has_changed { return values }
-    if has_loop(raised_by) { return none }
-    sweep.reverse()
-  }
-}
-
-// Sorts the gaps so that, loops apart, those that raise a variable come before those that it
-// raises.
-fn in_depth_first_order(variable_count: Size, gaps: [Gap]) -> List<Gap> {
-  edges = Graph.from_edges(variable_count, gaps.map(gap => (Int(gap.lower), Int(gap.upper))))
+// This is the Bellman-Ford algorithm, with Tarjan's way to avoid wasted work. When a variable is
+// raised, all that it has raised will be raised again, so those wait until then. Waves that run
+// along a table thus merge, in whatever order they start.
+pub fn lowest_values(ranges: [Range], gaps: [Gap], edit budget: Budget) -> List<i128>? {
+  budget.spend(:sort_rule, ranges.size + gaps.size)
+  sorted = gaps.sorted_by(gap => gap.lower)
+  edges = Graph.from_edges(ranges.size, sorted.map(gap => (Int(gap.lower), Int(gap.upper))))
     else panic("each gap is between two of the variables")
 
-  var rank = List.filled(variable_count, 0)
-  for finished, variable in edges.postorder(List.filled_by(variable_count, i => i)) {
-    rank[variable] = -finished
+  // Variables that can raise each other are settled together, after all others that can raise them.
+  // A constant is never raised, so it joins no others.
+  groups = edges
+    .filter_edges((_, edge) => not ranges[edge.target].is_single())
+    .strongly_connected_components()
+  nodes = List.filled_by(ranges.size, i => {
+    Range { low, high } = ranges[i]
+    (first, end) = (edges.first_edge(i), edges.first_edge(i + 1))
+    Node { value: low, high, group: groups.labels[i], first, next: first, end }
+  })
+
+  var rise = Rise { gaps: sorted, nodes }
+  for group in reverse 0..groups.count {
+    for member in reverse groups.members(group) { rise.queue(member) }
+    if not rise.settle(edit budget) { return none }
   }
 
-  gaps.sorted_by(gap => rank[gap.lower])
+  rise.nodes.map(node => node.value)
 }
 
-// Returns whether a variable was raised, through others, by itself. It would then rise for ever.
-fn has_loop(raised_by: [Size?]) -> Bool {
-  var reached_from: List<Size?> = List.filled(raised_by.size, none)
-  for start in 0..raised_by.size {
-    var next: Size? = start
-    while next is some(variable) {
-      if reached_from[variable] == start { return true }
-      if reached_from[variable] is not none { break }
-      reached_from[variable] = start
-      next = raised_by[variable]
+type Rise {
+  gaps: [Gap],  // in the order of their lower variables
+  nodes: List<Node>,
+  turns: Deque<(Size, i128)> = Deque(),  // variables with gaps to follow, and from which value
+  to_outdate: List<Size> = [],           // is only kept here to be reused
+}
+
+// A variable. Of its gaps, `first..next` have been followed from this value, and `next..end`
+// haven't.
+type Node {
+  value: i128,
+  high: i128,
+  group: u32,
+  first: Size,
+  next: Size,
+  end: Size,
+  raised_by: Size? = none,    // unless that one has been raised since
+  is_outdated: Bool = false,  // It's sure to be raised again.
+}
+
+fn Rise.queue(edit self, variable: Size) {
+  node = @nodes[variable]
+  if node.next < node.end { @turns.push_back((variable, node.value)) }
+}
+
+const gaps_per_turn = 8
+
+// Returns false if there's no solution. The turns are kept fair, so that no wave gets far ahead of
+// one that will replace it: a variable that's raised goes to the back, and a turn follows only a
+// few gaps, even if the variable has one for each row of a table.
+fn Rise.settle(edit self, edit budget: Budget) -> Bool {
+  while @turns.pop_front() is some((variable, queued_value)) {
+    Node { value, next, end, is_outdated, .. } = @nodes[variable]
+    if is_outdated or value != queued_value { continue }
+
+    stop = min(end, next + gaps_per_turn)
+    budget.spend(:follow_gap, stop - next)
+    @nodes[variable].next = stop
+    @queue(variable)
+    for position in next..stop {
+      if not @keep(@gaps[position], edit budget) { return false }
     }
   }
 
-  false
+  true
+}
+
+// Raises a gap's upper variable, if it's too low. Returns false if there's no solution.
+fn Rise.keep(edit self, gap: Gap, edit budget: Budget) -> Bool {
+  Gap { lower, upper, least } = gap
+  needed = @nodes[lower].value + least
+  if @nodes[upper].value >= needed { return true }
+  if needed > @nodes[upper].high { return false }
+
+  budget.spend(:raise_value, 1)
+  @outdate(upper)
+  if @nodes[lower].is_outdated { return false }  // It raised itself, and would for ever.
+
+  @nodes[upper] = Node { ..@nodes[upper], value: needed, raised_by: lower, is_outdated: false }
+  if @nodes[upper].group == @nodes[lower].group { @queue(upper) }
+  true
+}
+
+// Marks a variable and all that it has raised, through others too. This only looks at gaps that
+// have been followed, so its work has been counted with theirs.
+fn Rise.outdate(edit self, root: Size) {
+  @to_outdate.push(root)
+  while @to_outdate.pop() is some(variable) {
+    Node { first, next, .. } = @nodes[variable]
+    @nodes[variable] = Node { ..@nodes[variable], next: first, raised_by: none, is_outdated: true }
+    for gap in @gaps[first..next] {
+      if @nodes[gap.upper].raised_by == variable { @to_outdate.push(gap.upper) }
+    }
+  }
 }

@@ -1,3 +1,5 @@
+import random
+
 fn narrowed_by(ranges: [Range], gaps: [Gap]) -> List<Range>? {
   var budget = Budget.new(none)
   narrow(ranges, gaps, edit budget)
@@ -24,6 +26,39 @@ test "narrowed ranges are those that trying every value finds" (
     seen = solutions.map(values => values[i])
     expect seen.min() == range.low and seen.max() == range.high
   }
+}
+
+// The plain version, which follows every gap until nothing changes or a value leaves its range.
+fn plain_lowest_values(ranges: [Range], gaps: [Gap]) -> List<i128>? {
+  var values = ranges.map(range => range.low)
+  while gaps.first_where(gap => values[gap.upper] < values[gap.lower] + gap.least) is some(gap) {
+    values[gap.upper] = values[gap.lower] + gap.least
+    if values[gap.upper] > ranges[gap.upper].high { return none }
+  }
+
+  values
+}
+
+test "the lowest values of larger tangles are those of a plain version" {
+  var rng = random.new(3), solved_count = 0
+  for _ in 0..2000 {
+    count = 2 + rng.below(30)
+    ranges = List.filled_by(count, _ => {
+      low = rng.below(20)
+      Range { low, high: if rng.below(30) == 0 { low } else { 100 } }
+    })
+
+    gaps = List.filled_by(rng.below(4 * count), _ => {
+      Gap { lower: rng.below(count), upper: rng.below(count), least: 2 - rng.below(14) }
+    })
+
+    var budget = Budget.new(none)
+    found = lowest_values(ranges, gaps, edit budget)
+    expect found == plain_lowest_values(ranges, gaps)
+    if found is not none { solved_count += 1 }
+  }
+
+  expect 500 < solved_count < 1500
 }
 
 const any_u64 = Range { low: 0, high: 0xffff_ffff_ffff_ffff }

@@ -13,7 +13,8 @@ pub table Task    | cost: Int {
   follow_step     | 5
   make_place      | 22
   sort_rule       | 11  // in bounds.stet
-  sweep_rule      | 4
+  follow_gap      | 8
+  raise_value     | 8
   index_rule      | 45  // in search.stet
   check_unequal   | 3
   decide          | 90

@@ -16,7 +16,8 @@ pub type Outcome = solved(List<i128>) | impossible | unfinished
 
 // Returns values that keep every gap, and are as near to zero as those let them be.
 pub fn starting_values(ranges: [Range], gaps: [Gap], edit budget: Budget) -> List<i128> {
-  bounds.raise(ranges.map(range => range.nearest_zero()), gaps, edit budget)
+  from_zero = ranges.map(range => Range { ..range, low: range.nearest_zero() })
+  bounds.lowest_values(from_zero, gaps, edit budget)
     else panic("the ranges were narrowed by these gaps")
 }
 

@@ -101,3 +101,8 @@ test "a table with any rules between its neighbors is solved in step with its le
     expect solve_in_step(drawn.facts()) succeeds
   }
 }
+
+test "a field is moved past a run of values that rises" {
+  expect sorted_numbers("let x: u32\nfor i in 0..19999: x != i") == [20_000]
+  expect sorted_numbers("let x: i32\nx < 0\nfor i in 1..20000: x != -i") == [-20_001]
+}

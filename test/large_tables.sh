@@ -48,3 +48,9 @@ expect_words times 100000 i
 
 echo "$in_order" | blocks buried 49000
 expect_small_conflict buried
+
+printf 'let x: u32\nfor i in 0..299999: x != i\n' > rising
+expect_words rising 1 300000
+
+printf 'let x: i32\nx < 0\nfor i in 1..200000: x != -i\n' > falling
+expect_words falling 1 '2 ^ 32 - 200001'

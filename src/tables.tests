@@ -106,3 +106,19 @@ test "a field is moved past a run of values that rises" {
   expect sorted_numbers("let x: u32\nfor i in 0..19999: x != i") == [20_000]
   expect sorted_numbers("let x: i32\nx < 0\nfor i in 1..20000: x != -i") == [-20_001]
 }
+
+test "a run of values is passed in step with its length, however it's written" {
+  (integer, start, sign) =
+    each(("u32", "x >= 0", "+"), ("i32", "x >= 0", "+"), ("i32", "x <= 0", "-"))
+  index = each("k", "2999 - k", "k * 389 % 3000")
+  (setup, value) = each(
+    ("", "0 {sign} ({index})"),
+    (if sign == "+" { "0 <= base <= x" } else { "x <= base <= 0" }, "base {sign} ({index})"),
+    ("for k in 0..2999: taken[k] == 0 {sign} (2999 - k)", "taken[{index}]"),
+  )
+
+  run = each("x != {value}", "{value} != x")
+  declarations = "let x: {integer}\nlet base: {integer}\nlet taken: [3000]{integer}\n{start}\n"
+  numbers = sorted_numbers(declarations + in_either_order(setup, "for k in 0..2999: {run}"))
+  expect if sign == "+" { numbers.last() == 3000 } else { numbers.first() == -3000 }
+}

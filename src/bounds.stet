@@ -10,6 +10,10 @@ pub fn Range.nearest_zero(self) -> i128 { i128(0).clamp(@low, @high) }
 // Says that `upper >= lower + least`, for two variables. `least` may be negative.
 pub data Gap { lower: Size, upper: Size, least: i128 }
 
+pub fn Gap.is_implied_by(self, other: Gap) -> Bool {
+  @lower == other.lower and @upper == other.upper and @least <= other.least
+}
+
 // In a mirror, each value is negated.
 pub fn Range.mirrored(self) -> Range { Range { low: -@high, high: -@low } }
 pub fn Gap.mirrored(self) -> Gap { Gap { lower: @upper, upper: @lower, least: @least } }

@@ -15,7 +15,7 @@ pub table Task    | cost: Int {
   sort_rule       | 11  // in bounds.stet
   follow_gap      | 8
   raise_value     | 8
-  index_rule      | 45  // in search.stet
+  index_rule      | 45  // in search.stet and violations.stet
   check_unequal   | 3
   decide          | 90
   follow_link     | 5

@@ -6,6 +6,12 @@ import ./budget { Budget }
 // Says that `left != right + offset`, for two variables.
 pub data Unequal { left: Size, right: Size, offset: i128 }
 
+pub fn Unequal.turned(self) -> Unequal { Unequal { left: @right, right: @left, offset: -@offset } }
+
+pub fn Unequal.is_violated_by(self, values: [i128]) -> Bool {
+  values[@left] == values[@right] + @offset
+}
+
 // `ranges` has one for each variable, and has been narrowed by `gaps`.
 pub data Problem { ranges: List<Range>, gaps: List<Gap> = [], unequals: List<Unequal> = [] }
 

@@ -11,6 +11,7 @@ import ./bounds { Gap, Range }
 import ./budget { Budget, Undecided }
 import ./problem { Outcome, Problem, Unequal }
 import ./trials { Trials }
+import ./violations { Violations }
 
 // `ranges` have to be narrowed by `gaps` already. Returns none if there's no solution, and fails if
 // it can't tell within the budget.
@@ -54,7 +55,7 @@ fn race(problem: Problem, edit budget: Budget) -> Outcome {
   var trials = Trials.new(problem), spent_before = budget.spent
   allowance = allowance_for(problem)
   loop {
-    is_search_next = search.work <= trials.work()
+    is_search_next = search.work() <= trials.work()
     outcome = if is_search_next { search.step(edit budget) } else { trials.step(edit budget) }
     if outcome is not :unfinished { return outcome }
 
@@ -97,16 +98,14 @@ type Search {
   ranges: [Range],
   values: List<i128>,  // always keep every link, and are never above their ceilings
   ceilings: List<Ceiling>,
-  links_by_lower: List<List<Link>>,
-  links_by_upper: List<List<Link>>,
-  unequals_of: List<List<Unequal>>,  // each is listed twice, with either variable on the left
-  unchecked: Worklist,  // has a variable of each violated Unequal that isn't in `checking`
-  checking: List<Unequal> = [],  // what's left to check of the last variable taken from there
+  links_by_lower: Links,
+  links_by_upper: Links,
+  violations: Violations,
   pending: Deque<Link> = Deque(),  // links that a change has yet to be passed along
   decisions: List<Decision> = [],
   trail: List<(Size, Ceiling)> = [],  // what the ceilings were before the decisions
   has_gone_back: Bool = false,
-  work: Int = 0,  // about how many rules it has looked at
+  links_followed: Int = 0,
 }
 
 fn Search.new(ranges: [Range], gaps: [Gap], unequals: [Unequal], edit budget: Budget) -> Search {
@@ -116,48 +115,27 @@ fn Search.new(ranges: [Range], gaps: [Gap], unequals: [Unequal], edit budget: Bu
     ranges,
     values: problem.starting_values(ranges, gaps, edit budget),
     ceilings: ranges.map(range => Ceiling { value: range.high }),
-    links_by_lower: List.filled(count, []),
-    links_by_upper: List.filled(count, []),
-    unequals_of: List.filled(count, []),
-    unchecked: Worklist.new(count),
+    links_by_lower: Links { of: List.filled(count, []) },
+    links_by_upper: Links { of: List.filled(count, []) },
+    violations: Violations.new(ranges, unequals),
   }
 
   for gap in gaps { search.add_link(Link { gap, decision: none }) }
-  for unequal in unequals {
-    search.unequals_of[unequal.left].push(unequal)
-    turned = Unequal { left: unequal.right, right: unequal.left, offset: -unequal.offset }
-    search.unequals_of[turned.left].push(turned)
-  }
-
-  for variable in 0..count { search.unchecked.add(variable) }
 
   search
 }
 
+// Returns about how many rules it has looked at.
+fn Search.work(self) -> Int { @links_followed + @violations.work }
+
 fn Search.add_link(edit self, link: Link) {
-  @links_by_lower[link.gap.lower].push(link)
-  @links_by_upper[link.gap.upper].push(link)
+  @links_by_lower.add(link.gap.lower, link)
+  @links_by_upper.add(link.gap.upper, link)
 }
 
 fn Search.step(edit self, edit budget: Budget) -> Outcome {
-  unequal = @next_violation(edit budget) else return :solved(@values)
+  unequal = @violations.next(@values, edit budget) else return :solved(@values)
   if @separate(unequal, edit budget) { :unfinished } else { :impossible }
-}
-
-// It stays with one variable until that has no violations, and `separate` prefers to move the
-// other. So, as in greedy graph coloring, variables that needn't differ keep sharing a value.
-fn Search.next_violation(edit self, edit budget: Budget) -> Unequal? {
-  loop {
-    while @checking.last() is some(unequal) {
-      if @values[unequal.left] == @values[unequal.right] + unequal.offset { return unequal }
-      _ = @checking.pop()
-    }
-
-    variable = try @unchecked.next()
-    @checking.extend(@unequals_of[variable])
-    @work += @checking.size
-    budget.spend(:check_unequal, @checking.size)
-  }
 }
 
 // Decides which side is the greater. Returns false if that shows that there's no solution.
@@ -192,7 +170,7 @@ fn Search.apply_last_decision(edit self, edit budget: Budget) -> Blame? {
   for (variable, _) in @trail[@decisions[last].trail_size..] {
     if @values[variable] > @ceilings[variable].value {
       @values[variable] = @ceilings[variable].value
-      @unchecked.add(variable)
+      @violations.recheck(variable)
     }
   }
 
@@ -204,7 +182,7 @@ fn Search.apply_last_decision(edit self, edit budget: Budget) -> Blame? {
 fn Search.lower_ceilings(edit self, added: Link, edit budget: Budget) -> Size? {
   @pending.push_back(added)
   while @pending.pop_front() is some(link) {
-    @work += 1
+    @links_followed += 1
     budget.spend(:follow_link, 1)
     Gap { lower, upper, least } = link.gap
     limit = @ceilings[upper].value - least
@@ -217,7 +195,7 @@ fn Search.lower_ceilings(edit self, added: Link, edit budget: Budget) -> Size? {
       return lower
     }
 
-    for next in @links_by_upper[lower] { @pending.push_back(next) }
+    for next in @links_by_upper.of[lower] { @pending.push_back(next) }
   }
 
   none
@@ -226,7 +204,7 @@ fn Search.lower_ceilings(edit self, added: Link, edit budget: Budget) -> Size? {
 fn Search.raise_values(edit self, added: Link, edit budget: Budget) {
   @pending.push_back(added)
   while @pending.pop_front() is some(link) {
-    @work += 1
+    @links_followed += 1
     budget.spend(:follow_link, 1)
     Gap { lower, upper, least } = link.gap
     needed = @values[lower] + least
@@ -234,8 +212,8 @@ fn Search.raise_values(edit self, added: Link, edit budget: Budget) {
 
     budget.spend(:move_value, 1)
     @values[upper] = needed
-    @unchecked.add(upper)
-    for next in @links_by_lower[upper] { @pending.push_back(next) }
+    @violations.recheck(upper)
+    for next in @links_by_lower.of[upper] { @pending.push_back(next) }
   }
 }
 
@@ -273,25 +251,38 @@ fn Search.backjump(edit self, take blame: Blame, edit budget: Budget) -> Bool {
 
 // The values stay as they are, since they still keep the gaps that remain.
 fn Search.undo(edit self, decision: Decision) {
-  _ = @links_by_lower[decision.gap.lower].pop()
-  _ = @links_by_upper[decision.gap.upper].pop()
+  @links_by_lower.remove(decision.gap.lower, @decisions.size)
+  @links_by_upper.remove(decision.gap.upper, @decisions.size)
   for (variable, ceiling) in reverse @trail[decision.trail_size..] { @ceilings[variable] = ceiling }
   @trail.truncate(decision.trail_size)
 }
 
-// A queue of variables, which holds each at most once.
-type Worklist { queue: Deque<Size>, is_queued: List<Bool> }
-
-fn Worklist.new(count: Size) -> Worklist {
-  Worklist { queue: Deque(), is_queued: List.filled(count, false) }
+// For each variable, the links that have it at one end.
+type Links {
+  of: List<List<Link>>,
+  replaced: List<(Size, Link)> = [],  // Each is put back when that decision is undone.
 }
 
-fn Worklist.add(edit self, variable: Size) {
-  if not replace(edit @is_queued[variable], true) { @queue.push_back(variable) }
+// A run of values takes a decision for each, between the same two variables. Each implies those
+// before it, so from this many on, it takes the place of the last.
+const long_run = 16
+
+fn Links.add(edit self, variable: Size, link: Link) {
+  edit links = @of[variable]
+  if link.decision is some(decision)
+      and links.size >= long_run
+      and links.last_items(long_run).all(earlier => earlier.gap.is_implied_by(link.gap)) {
+    @replaced.push((decision, replace(edit links[links.size - 1], link)))
+  } else {
+    links.push(link)
+  }
 }
 
-fn Worklist.next(edit self) -> Size? {
-  variable = try @queue.pop_front()
-  @is_queued[variable] = false
-  variable
+// Removes a variable's last link, which this decision added.
+fn Links.remove(edit self, variable: Size, decision: Size) {
+  _ = @of[variable].pop()
+  if @replaced.last() is some((by, link)) and by == decision {
+    @of[variable].push(link)
+    _ = @replaced.pop()
+  }
 }

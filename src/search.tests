@@ -113,6 +113,24 @@ test "the same holds where most variables have to differ" {
   expect 400 < solved_count < 1100
 }
 
+test "the same holds where runs of values are ruled out" {
+  var rng = random.new(5), solved_count = 0
+  for _ in 0..200 {
+    ranges = [Range { low: 0, high: 0 }, Range { low: -5, high: 30 }, Range { low: -5, high: 30 }]
+    var unequals = List<Unequal>()
+    for (left, right) in [(1, 0), (0, 2), (2, 1)] {
+      for offset in -35..=35 {
+        if rng.below(14) > 0 { unequals.push(Unequal { left, right, offset }) }
+      }
+    }
+
+    rng.shuffle(edit unequals)
+    if is_solved(ranges, [], unequals) { solved_count += 1 }
+  }
+
+  expect 40 < solved_count < 160
+}
+
 const any_i64 = Range { low: Int.min_value(), high: Int.max_value() }
 
 fn all_different(count: Size) -> List<Unequal> {

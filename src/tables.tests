@@ -3,6 +3,7 @@
 import random { Rng }
 import ./budget { Budget, usual_limit }
 import ./helpers { describe }
+import ./places { Clash }
 import ./solve { Solution }
 
 // Fails with Undecided if it takes more than a few times the work of the plainest facts.
@@ -121,4 +122,11 @@ test "a run of values is passed in step with its length, however it's written" {
   declarations = "let x: {integer}\nlet base: {integer}\nlet taken: [3000]{integer}\n{start}\n"
   numbers = sorted_numbers(declarations + in_either_order(setup, "for k in 0..2999: {run}"))
   expect if sign == "+" { numbers.last() == 3000 } else { numbers.first() == -3000 }
+}
+
+test "a run that reaches the end of a field's range is passed the other way, or is a conflict" {
+  value = each("k - 3000", "3000 - k", "k * 389 % 6001 - 3000")
+  facts = "let x: i32\nx <= 3000\nfor k in 0..6000: x != {value}\n"
+  expect sorted_numbers(facts) == [-3001]
+  expect solve_in_step(facts + "x >= -3000") fails Clash.no_values
 }

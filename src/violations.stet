@@ -1,0 +1,136 @@
+// Finds the Unequals that some values violate, as those values change.
+import ./bounds { Range }
+import ./budget { Budget }
+import ./problem { Unequal }
+
+pub type Violations {
+  ranges: [Range],
+  unequals_of: List<List<Unequal>>,  // each is listed twice, with either variable on the left
+  unchecked: Worklist,               // has a variable of each violated Unequal that isn't in hand
+  // The first `remaining` Unequals of this variable are in hand, and are checked from the last.
+  variable: Size = 0,
+  remaining: Size = 0,
+  visits: Map<Size, Int> = Map(),  // how often each long list has been in hand
+  indexes: Map<Size, Index> = Map(),
+  pub readonly work: Int = 0,  // about how many Unequals it has looked at
+}
+
+pub fn Violations.new(ranges: [Range], unequals: [Unequal]) -> Violations {
+  var unequals_of = List.filled(ranges.size, List<Unequal>()), unchecked = Worklist.new(ranges.size)
+  for unequal in unequals {
+    unequals_of[unequal.left].push(unequal)
+    unequals_of[unequal.right].push(unequal.turned())
+  }
+
+  for variable in 0..ranges.size { unchecked.add(variable) }
+
+  Violations { ranges, unequals_of, unchecked }
+}
+
+// Call this whenever a variable's value changes.
+pub fn Violations.recheck(edit self, variable: Size) { @unchecked.add(variable) }
+
+// A list gets an index once reading it through has cost more than sorting it would.
+const long_list = 64
+const visits_before_index = 16
+
+// It stays with one variable until that has no violations, and the search prefers to move the
+// other. So, as in greedy graph coloring, variables that needn't differ keep sharing a value.
+pub fn Violations.next(edit self, values: [i128], edit budget: Budget) -> Unequal? {
+  loop {
+    @remaining = @count_to_violation(values, edit budget)
+    if @remaining > 0 { return @unequals_of[@variable][@remaining - 1] }
+
+    @variable = try @unchecked.next()
+    @remaining = @unequals_of[@variable].size
+    if @remaining >= long_list { @count_visit(edit budget) }
+    @work += min(@remaining, @indexes.get(@variable)?.lookup_cost() else @remaining)
+  }
+}
+
+fn Violations.count_visit(edit self, edit budget: Budget) {
+  @visits.increment(@variable)
+  if @visits[@variable] == visits_before_index {
+    budget.spend(:index_rule, @remaining)
+    @indexes[@variable] = Index.new(@ranges, @unequals_of[@variable])
+  }
+}
+
+// Returns how many of the Unequals in hand there are up to the last that's violated, or 0.
+fn Violations.count_to_violation(self, values: [i128], edit budget: Budget) -> Size {
+  unequals = @unequals_of[@variable][..@remaining]
+  index = @indexes.get(@variable) else return count_by_reading(unequals, values, edit budget)
+
+  // A violation that's near is quicker to find without the index.
+  far = max(unequals.size - index.lookup_cost(), 0)
+  near = count_by_reading(unequals[far..], values, edit budget)
+  if near > 0 or far == 0 { return far + near }
+
+  budget.spend(:check_unequal, index.lookup_cost())
+  index.count_to_violation(values[@variable], values, far)
+}
+
+fn count_by_reading(unequals: [Unequal], values: [i128], edit budget: Budget) -> Size {
+  var count = unequals.size
+  while count > 0 and not unequals[count - 1].is_violated_by(values) { count -= 1 }
+
+  budget.spend(:check_unequal, unequals.size - count)
+  count
+}
+
+// One variable's Unequals, by the value that each rules out. A variable that moves through a run
+// of those would otherwise read them all for each step. All constants count as one rival, -1.
+type Index {
+  rivals: List<Int>,
+  entries: List<(Int, i128, Int)>,  // each one's rival, offset from it and position, sorted
+}
+
+fn Index.new(ranges: [Range], unequals: [Unequal]) -> Index {
+  var entries = List.filled_by(unequals.size, position => {
+    Unequal { right, offset, .. } = unequals[position]
+    if ranges[right].is_single() {
+      (-1, ranges[right].low + offset, position)
+    } else {
+      (Int(right), offset, position)
+    }
+  })
+
+  entries.sort()
+  var rivals = entries.map(entry => entry.0)
+  rivals.dedup()
+  Index { rivals, entries }
+}
+
+// Returns about how many Unequals could be read in the time that a lookup takes.
+fn Index.lookup_cost(self) -> Int { 16 * @rivals.size }
+
+// Returns the count up to the last Unequal that `value` violates, among the first `end`, or 0.
+fn Index.count_to_violation(self, value: i128, values: [i128], end: Int) -> Size {
+  var count = 0
+  for rival in @rivals {
+    offset = if rival < 0 { value } else { value - values[rival] }
+    after = @entries.partition_point(entry => entry < (rival, offset, end))
+    if @entries[..after].last() is some(found) and (found.0, found.1) == (rival, offset) {
+      count = max(count, found.2 + 1)
+    }
+  }
+
+  count
+}
+
+// A queue of variables, which holds each at most once.
+type Worklist { queue: Deque<Size>, is_queued: List<Bool> }
+
+fn Worklist.new(count: Size) -> Worklist {
+  Worklist { queue: Deque(), is_queued: List.filled(count, false) }
+}
+
+fn Worklist.add(edit self, variable: Size) {
+  if not replace(edit @is_queued[variable], true) { @queue.push_back(variable) }
+}
+
+fn Worklist.next(edit self) -> Size? {
+  variable = try @queue.pop_front()
+  @is_queued[variable] = false
+  variable
+}

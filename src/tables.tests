@@ -7,14 +7,14 @@ import ./places { Clash }
 import ./solve { Solution }
 
 // Fails with Undecided if it takes more than a few times the work of the plainest facts.
-fn solve_in_step(text: Str) -> Solution {
+fn solve_in_step(text: Str, head_start: Size = 0) -> Solution {
   description = describe(text)
-  var budget = Budget.new(usual_limit, total_limit: 1500 * description.facts.size)
+  var budget = Budget.new(usual_limit, total_limit: head_start + 1500 * description.facts.size)
   solve.solve(description, description.all_facts(), edit budget)
 }
 
-fn sorted_numbers(text: Str) -> List<Int> {
-  solve_in_step(text).numbers.map((_, choice) => Int(choice.value)).sorted()
+fn sorted_numbers(text: Str, head_start: Size = 0) -> List<Int> {
+  solve_in_step(text, head_start).numbers.map((_, choice) => Int(choice.value)).sorted()
 }
 
 const blocks = "const N = 5000\nstruct Block \{ start: u32, end: u32 }\nlet b: [N]Block\n"
@@ -36,6 +36,34 @@ test "times that rise, but not too quickly, count up from 0" {
   facts =
     in_either_order("for i in 1..4999: t[i - 1] < t[i]", "for i in 2..4999: t[i] <= t[i - 2] + 100")
   expect sorted_numbers("let t: [5000]u32\n{facts}") == List.filled_by(5000, i => i)
+}
+
+// A `!=` is settled as in a short table until that has proved slow, which costs up to this much.
+const slow_start = 150_000_000
+
+fn free_list() -> Text {
+  apart = each("b[i - 1].end != b[i].start", "b[i].start != b[i - 1].end")
+  blocks + in_either_order(
+    "for i in 0..N - 1: b[i].start < b[i].end\nfor i in 1..N - 1: b[i - 1].end <= b[i].start",
+    "for i in 1..N - 1: {apart}",
+  )
+}
+
+test "a free list whose blocks don't touch counts up from 0" {
+  expect sorted_numbers(free_list(), slow_start) == List.filled_by(10_000, i => i)
+}
+
+test "a free list that's a byte short is a conflict" {
+  expect solve_in_step(free_list() + "b[N - 1].end == 2 * N - 2", slow_start) fails Clash.no_values
+}
+
+test "a sorted array rises as little as its `!=` lets it" {
+  (order, apart, expected) = each(
+    ("a[i - 1] < a[i]", "1..9999: a[i] != a[i - 1] + 1", List.filled_by(10_000, i => 2 * i)),
+    ("a[i - 1] <= a[i]", "2..9999: a[i - 2] != a[i]", List.filled_by(10_000, i => i / 2)),
+  )
+  facts = in_either_order("for i in 1..9999: {order}", "for i in {apart}")
+  expect sorted_numbers("let a: [10000]u32\n{facts}", slow_start) == expected
 }
 
 // A made-up table of records with three fields, whose numbers rise or fall evenly along it.

@@ -67,68 +67,103 @@ test "a sorted array rises as little as its `!=` lets it" {
 }
 
 // A made-up table of records with three fields, whose numbers rise or fall evenly along it.
-type Table { rng: Rng, slope: Int, offsets: List<Int> }
+type Table { rng: Rng, row_count: Int, slope: Int, offsets: List<Int> }
 
-const row_count = 1000
-
-fn Table.new(seed: Int) -> Table {
+fn Table.new(seed: Int, row_count: Int) -> Table {
   var rng = random.new(seed)
-  Table { slope: rng.below(11) - 5, offsets: List.filled_by(3, _ => rng.below(5)), rng }
+  Table { row_count, slope: rng.below(11) - 5, offsets: List.filled_by(3, _ => rng.below(5)), rng }
 }
 
 fn Table.value(self, row: Int, field: Int) -> Int { 100_000 + @slope * row + @offsets[field] }
 
-// States a rule that's true of the table, for each row from `first`. `gap` is how far `left` is
-// above `right` there. The sides may be either way round, and the rows in any order.
-fn Table.rule(edit self, first: Int, left: Str, right: Str, gap: Int) -> Text {
-  slack = [0, 0, 1, 2, 100][@rng.below(5)]
-  (symbol, turned, offset) = match @rng.below(5) {
-    0 => ("==", "==", gap)
-    1 | 2 => (">=", "<=", gap - slack)
-    else => ("<=", ">=", gap + slack)
-  }
+// A field, and one in the row that's `distance` before it.
+type Pair { field: Int, earlier_field: Int, distance: Int }
 
-  fact = if @rng.below(2) == 0 {
-    "{left} {symbol} {right} + {offset}"
-  } else {
-    "{right} + {offset} {turned} {left}"
-  }
+fn Table.difference(self, pair: Pair) -> Int {
+  @value(pair.distance, pair.field) - @value(0, pair.earlier_field)
+}
 
-  count = row_count - first
+table turned(symbol: Str) -> Str {
+  ">=" => "<="
+  "<=" => ">="
+  "==" => "=="
+  else => "!="
+}
+
+// Compares a pair in each row. The sides may be either way round, and the rows in any order.
+fn Table.rule(edit self, pair: Pair, symbol: Str, offset: Int) -> Text {
+  count = @row_count - pair.distance
   stride = [1, count - 1, 389][@rng.below(3)]
-  "for k in 0..{count - 1}: " + fact.replace("#", "({first} + k * {stride} % {count})")
+  left = "t[{pair.distance} + k * {stride} % {count}][{pair.field}]"
+  right = "t[k * {stride} % {count}][{pair.earlier_field}] + {offset}"
+  fact = if @rng.below(2) == 0 {
+    "{left} {symbol} {right}"
+  } else {
+    "{right} {turned(symbol)} {left}"
+  }
+
+  "for k in 0..{count - 1}: {fact}"
 }
 
 fn Table.rule_between_neighbors(edit self) -> Text {
-  (one, other, distance) = (@rng.below(3), @rng.below(3), @rng.below(3))
-  gap = @value(distance, one) - @value(0, other)
-  @rule(distance, "t[#][{one}]", "t[# - {distance}][{other}]", gap)
+  pair = Pair { field: @rng.below(3), earlier_field: @rng.below(3), distance: @rng.below(3) }
+  slack = [0, 0, 1, 2, 100][@rng.below(5)]
+  match @rng.below(5) {
+    0 => @rule(pair, "==", @difference(pair))
+    1 | 2 => @rule(pair, ">=", @difference(pair) - slack)
+    else => @rule(pair, "<=", @difference(pair) + slack)
+  }
 }
 
-// Returns facts that the table meets. Some pin a field, or compare two numbers with every row.
-fn Table.facts(edit self) -> Text {
-  var lines = List.filled_by(2 + @rng.below(4), _ => @rule_between_neighbors())
+// Sorts a field with a step to spare, and rules out the closest that two of its rows could be.
+fn Table.sorted_and_apart(edit self) -> List<Text> {
+  (symbol, step) = if @slope > 0 { (">=", @slope - 1) } else { ("<=", @slope + 1) }
+  (field, distance) = (@rng.below(3), [1, 1, 2, 5][@rng.below(4)])
+  pair = Pair { field, earlier_field: field, distance: 1 }
+  [@rule(pair, symbol, step), @rule(Pair { ..pair, distance }, "!=", step * distance)]
+}
+
+// Adds more facts that the table meets. Some pin a field, or compare two numbers with every row.
+fn Table.facts(edit self, take lines: List<Text>) -> Text {
+  for _ in 0..2 + @rng.below(4) { lines.push(@rule_between_neighbors()) }
   if @rng.below(2) == 0 {
-    row = [0, row_count / 2, row_count - 1][@rng.below(3)]
+    row = [0, @row_count / 2, @row_count - 1][@rng.below(3)]
     lines.push("t[{row}][0] == {@value(row, 0)}")
   }
 
   if @rng.below(3) == 0 {
-    lines.push("for i in 0..{row_count - 1}: base <= t[i][0] <= top")
-    lines.push("top <= base + 10_000")
+    lines.push("for i in 0..{@row_count - 1}: base <= t[i][0] <= top")
+    lines.push("top <= base + {10 * @row_count}")
   }
 
   @rng.shuffle(edit lines)
   integer = ["u32", "i32"][@rng.below(2)]
-  "let t: [{row_count}][3]{integer}\nlet base: u32\nlet top: u32\n" + lines.join("\n")
+  "let t: [{@row_count}][3]{integer}\nlet base: u32\nlet top: u32\n" + lines.join("\n")
 }
 
 test "a table with any rules between its neighbors is solved in step with its length" {
   first_seed = each(0, 100, 200)
   for seed in first_seed..first_seed + 100 {
-    var drawn = Table(seed)
-    expect solve_in_step(drawn.facts()) succeeds
+    var drawn = Table(seed, 1000)
+    expect solve_in_step(drawn.facts([])) succeeds
   }
+}
+
+test "so is one whose rows are kept apart by `!=`" {
+  first_seed = each(0, 15, 30, 45)
+  for seed in first_seed..first_seed + 15 {
+    var drawn = Table(seed, 5000)
+    lines = drawn.sorted_and_apart()
+    expect solve_in_step(drawn.facts(lines), slow_start) succeeds
+  }
+}
+
+test "a sorted table is moved past values that each row has to avoid" {
+  integer = each("u32", "i32")
+  (rival, facts) = each(("i", ""), ("b[i]", "for i in 1..4999: b[i - 1] < b[i]"))
+  text = "let a: [5000]{integer}\nlet b: [5000]{integer}\n{facts}\n"
+    + in_either_order("for i in 1..4999: a[i - 1] <= a[i]", "for i in 0..4999: a[i] != {rival}")
+  expect sorted_numbers(text, slow_start).last() == 5000
 }
 
 test "a field is moved past a run of values that rises" {

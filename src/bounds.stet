@@ -38,8 +38,7 @@ pub fn narrow(ranges: [Range], gaps: [Gap], edit budget: Budget) -> List<Range>?
 pub fn lowest_values(ranges: [Range], gaps: [Gap], edit budget: Budget) -> List<i128>? {
   budget.spend(:sort_rule, ranges.size + gaps.size)
   sorted = gaps.sorted_by(gap => gap.lower)
-  edges = Graph.from_edges(ranges.size, sorted.map(gap => (Int(gap.lower), Int(gap.upper))))
-    else panic("each gap is between two of the variables")
+  edges = graph_of(ranges.size, sorted)
 
   // Variables that can raise each other are settled together, after all others that can raise them.
   // A constant is never raised, so it joins no others.
@@ -59,6 +58,12 @@ pub fn lowest_values(ranges: [Range], gaps: [Gap], edit budget: Budget) -> List<
   }
 
   rise.nodes.map(node => node.value)
+}
+
+// Has an edge for each gap, from its lower variable.
+pub fn graph_of(variable_count: Size, gaps: [Gap]) -> Graph {
+  Graph.from_edges(variable_count, gaps.map(gap => (Int(gap.lower), Int(gap.upper))))
+    else panic("each gap is between two of the variables")
 }
 
 type Rise {

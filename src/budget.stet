@@ -12,15 +12,19 @@ pub table Task    | cost: Int {
   read_comparison | 22
   follow_step     | 5
   make_place      | 22
+  make_rule       | 30  // and again when a problem is split
   sort_rule       | 11  // in bounds.stet
   follow_gap      | 8
   raise_value     | 8
-  index_rule      | 45  // in search.stet and violations.stet
+  index_rule      | 15  // in search.stet and violations.stet
+  index_unequal   | 45
   check_unequal   | 3
   decide          | 90
   follow_link     | 5
   move_value      | 32
   trace_blame     | 6
+  sweep_rule      | 60  // in shortcuts.stet
+  trace_path      | 20
   trim_domain     | 8  // in trials.stet
   compare_rival   | 4  // in crowds.stet
   queue_rival     | 10

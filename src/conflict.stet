@@ -55,7 +55,7 @@ type Isolation {
 // Facts are only left out on this function's word, so those that remain always conflict.
 fn Isolation.is_known_conflict(edit self, facts: [Size]) -> Bool {
   if @must_stop() { return false }
-  _ = solve.solve(@description, facts, edit @budget) catch e {
+  _ = solve.solve(@description, facts, edit @budget, :any_values) catch e {
     if e is Clash(_) { return true }
     @is_sure = false
     return false

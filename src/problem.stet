@@ -17,11 +17,27 @@ pub data Problem { ranges: List<Range>, gaps: List<Gap> = [], unequals: List<Une
 
 pub fn Problem.size(self) -> Int { @ranges.size + @gaps.size + @unequals.size }
 
+pub fn Problem.is_violated_by(self, values: [i128]) -> Bool {
+  @unequals.any(unequal => unequal.is_violated_by(values))
+}
+
+// The same problem, with each value negated.
+pub fn Problem.mirrored(self) -> Problem {
+  Problem {
+    ranges: @ranges.map(range => range.mirrored()),
+    gaps: @gaps.map(gap => gap.mirrored()),
+    unequals: @unequals.map(unequal => Unequal { ..unequal, offset: -unequal.offset }),
+  }
+}
+
 // How far a search has come.
 pub type Outcome = solved(List<i128>) | impossible | unfinished
 
 // Returns values that keep every gap, and are as near to zero as those let them be.
 pub fn starting_values(ranges: [Range], gaps: [Gap], edit budget: Budget) -> List<i128> {
+  // The lowest values keep the gaps already.
+  if ranges.all(range => range.low >= 0) { return ranges.map(range => range.low) }
+
   from_zero = ranges.map(range => Range { ..range, low: range.nearest_zero() })
   bounds.lowest_values(from_zero, gaps, edit budget)
     else panic("the ranges were narrowed by these gaps")
@@ -35,34 +51,43 @@ pub type Piece {
 
 // Splits a problem where nothing joins it but constants, which are variables with just one value.
 pub fn Problem.pieces(self) -> List<Piece> {
-  // The ranges already say all that a gap with a constant does.
-  gaps = @gaps.filter(gap => @can_both_vary(gap.lower, gap.upper))
-  var joined = UnionFind.new()
-  for gap in gaps { _ = joined.union(gap.lower, gap.upper) }
-  for Unequal { left, right, .. } in @unequals {
-    if @can_both_vary(left, right) { _ = joined.union(left, right) }
-  }
-
+  piece_of = @piece_numbers()
   var pieces = Map<Size, Piece>()
-  for Gap { lower, upper, least } in gaps {
-    edit piece = pieces.get_or_insert(joined.find(lower), Piece {})
+  for Gap { lower, upper, least } in @gaps {
+    // The ranges already say all that a gap with a constant does.
+    if not @can_both_vary(lower, upper) { continue }
+    edit piece = pieces.get_or_insert(piece_of[lower], Piece {})
     gap = Gap { lower: piece.admit(@ranges, lower), upper: piece.admit(@ranges, upper), least }
     piece.problem.gaps.push(gap)
   }
 
-  for Unequal { left, right, offset } in @unequals {
-    owner = if @ranges[left].is_single() { right } else { left }
-    edit piece = pieces.get_or_insert(joined.find(owner), Piece {})
-    unequal = Unequal {
-      left: piece.admit(@ranges, left),
-      right: piece.admit(@ranges, right),
-      offset,
-    }
-
-    piece.problem.unequals.push(unequal)
+  for unequal in @unequals {
+    edit piece = pieces.get_or_insert(piece_of[@owner(unequal)], Piece {})
+    left = piece.admit(@ranges, unequal.left)
+    right = piece.admit(@ranges, unequal.right)
+    piece.problem.unequals.push(Unequal { ..unequal, left, right })
   }
 
   pieces.values()
+}
+
+// Returns a number for each variable, which is the same for those in one piece.
+pub fn Problem.piece_numbers(self) -> List<Size> {
+  var joined = UnionFind.new()
+  for Gap { lower, upper, .. } in @gaps {
+    if @can_both_vary(lower, upper) { _ = joined.union(lower, upper) }
+  }
+
+  for Unequal { left, right, .. } in @unequals {
+    if @can_both_vary(left, right) { _ = joined.union(left, right) }
+  }
+
+  joined.labels(@ranges.size)
+}
+
+// Returns the variable whose piece an Unequal is in.
+pub fn Problem.owner(self, unequal: Unequal) -> Size {
+  if @ranges[unequal.left].is_single() { unequal.right } else { unequal.left }
 }
 
 pub fn Problem.can_both_vary(self, one: Size, other: Size) -> Bool {

@@ -7,42 +7,88 @@
 //
 // That's slow when there are few values to go round. So once it has met a dead end, it's raced
 // against the search in trials.stet, which does try values.
-import ./bounds { Gap, Range }
+//
+// It's slow too when each decision moves the rest of a table. So a piece of the problem that's
+// dragged along like that (drag.stet) is set aside, and given to shortcuts.stet.
+import ./bounds { Gap }
 import ./budget { Budget, Undecided }
-import ./problem { Outcome, Problem, Unequal }
+import ./drag { Drag }
+import ./problem { Outcome, Problem, Unequal, starting_values }
+import ./shortcuts
 import ./trials { Trials }
 import ./violations { Violations }
 
-// `ranges` have to be narrowed by `gaps` already. Returns none if there's no solution, and fails if
-// it can't tell within the budget.
-pub fn choose_values(
-  ranges: [Range],
-  gaps: [Gap],
-  unequals: [Unequal],
-  edit budget: Budget,
-) -> List<i128>? fails Undecided {
-  // Most problems have no dead end. Up to the first, each Unequal takes one decision at most.
-  var search = Search.new(ranges, gaps, unequals, edit budget)
-  while not search.has_gone_back {
-    match search.step(edit budget) {
-      :solved(values) => return values
-      :impossible => return none
-      :unfinished => {}
-    }
+// A shortcut may choose other values than the search would have, so it's usually put off.
+pub type Wanted = usual_values | any_values
+
+// Returns none if there's no solution, and fails if it can't tell within the budget.
+pub fn choose_values(problem: Problem, wanted: Wanted, edit budget: Budget) -> List<i128>?
+    fails Undecided {
+  if problem.unequals.is_empty() {
+    return starting_values(problem.ranges, problem.gaps, edit budget)
   }
 
-  var values = problem.starting_values(ranges, gaps, edit budget)
+  spare = if wanted is :usual_values { drag.usual_spare(problem) } else { 0 }
+  match solve_by_pieces(problem, spare, :tighten, edit budget) {
+    :solved(values) => values
+    :impossible => none
+    :unfinished => fail Undecided {}
+  }
+}
+
+// What to try next, if a piece is dragged.
+type Shortcut = tighten | guess
+
+fn solve_by_pieces(
+  problem: Problem,
+  take spare: Int?,
+  shortcut: Shortcut,
+  edit budget: Budget,
+) -> Outcome {
+  // Most problems have no dead end. Up to the first, each Unequal takes one decision at most.
+  var search = Search.new(problem, spare, edit budget)
+  while not search.has_gone_back {
+    outcome = search.step(edit budget)
+    if outcome is :solved(_) and not search.set_aside.is_empty() { break }
+    if outcome is not :unfinished { return outcome }
+  }
+
+  Search { values: found_so_far, set_aside, has_gone_back, .. } = take search
+  var values = if has_gone_back {
+    starting_values(problem.ranges, problem.gaps, edit budget)
+  } else {
+    found_so_far
+  }
+
   var is_undecided = false
-  for piece in Problem { ranges, gaps, unequals }.pieces() {
-    match race(piece.problem, edit budget) {
+  for piece in problem.pieces() {
+    budget.spend(:make_rule, piece.problem.size())
+    is_set_aside = piece.variables.any((variable, _) => set_aside.has(variable))
+    if not is_set_aside and not has_gone_back { continue }
+
+    raced = if is_set_aside { none } else { race(piece.problem, edit spare, edit budget) }
+    match raced else take_shortcut(piece.problem, shortcut, edit budget) {
       :solved(found) => for variable, number in piece.variables { values[variable] = found[number] }
-      :impossible => return none
+      :impossible => return :impossible
       :unfinished => is_undecided = true  // A later piece may still be impossible.
     }
   }
 
-  if is_undecided { fail Undecided {} }
-  values
+  if is_undecided { :unfinished } else { :solved(values) }
+}
+
+fn take_shortcut(problem: Problem, shortcut: Shortcut, edit budget: Budget) -> Outcome {
+  match shortcut {
+    :tighten => {
+      tightened = shortcuts.tighten(problem, edit budget) else return :impossible
+      solve_by_pieces(tightened, 0, :guess, edit budget)
+    }
+    :guess => {
+      values = shortcuts.guess(problem, edit budget)
+        else return solve_by_pieces(problem, none, :guess, edit budget)
+      :solved(values)
+    }
+  }
 }
 
 // Each way to search is quick on some problems that would take the other for ever. So they take
@@ -50,13 +96,17 @@ pub fn choose_values(
 //
 // Size alone mustn't make it give up. So each piece has the whole limit, which doesn't run while
 // either search is getting on with no dead end, and leaves out the work that its size accounts for.
-fn race(problem: Problem, edit budget: Budget) -> Outcome {
-  var search = Search.new(problem.ranges, problem.gaps, problem.unequals, edit budget)
+//
+// Returns none if the piece is dragged, and takes what it has used from `spare`.
+fn race(problem: Problem, edit spare: Int?, edit budget: Budget) -> Outcome? {
+  var search = Search.new(problem, spare, edit budget)
   var trials = Trials.new(problem), spent_before = budget.spent
   allowance = allowance_for(problem)
   loop {
     is_search_next = search.work() <= trials.work()
     outcome = if is_search_next { search.step(edit budget) } else { trials.step(edit budget) }
+    spare = search.drag.spare
+    if not search.set_aside.is_empty() { return none }
     if outcome is not :unfinished { return outcome }
 
     if not search.has_gone_back or trials.is_advancing() {
@@ -86,6 +136,8 @@ type Decision {
   untried: Gap?,         // the other way round, until this way has failed
   blame: Blame = Set(),  // why the first way failed, once it has
   trail_size: Size,
+  owner: Size,  // a variable in the piece that it's about
+  drag_before: Int,
 }
 
 // A gap, and the decision that added it, if one did.
@@ -95,7 +147,7 @@ type Link { gap: Gap, decision: Size? }
 type Ceiling { value: i128, cause: Link? = none }
 
 type Search {
-  ranges: [Range],
+  problem: read Problem,
   values: List<i128>,  // always keep every link, and are never above their ceilings
   ceilings: List<Ceiling>,
   links_by_lower: Links,
@@ -106,14 +158,19 @@ type Search {
   trail: List<(Size, Ceiling)> = [],  // what the ceilings were before the decisions
   has_gone_back: Bool = false,
   links_followed: Int = 0,
+  gaps_followed: Int = 0,        // those links that no decision added
+  drag: Drag,                    // of the decisions that stand
+  set_aside: Set<Size> = Set(),  // variables in dragged pieces, whose values are no solution
 }
 
-fn Search.new(ranges: [Range], gaps: [Gap], unequals: [Unequal], edit budget: Budget) -> Search {
-  budget.spend(:index_rule, ranges.size + gaps.size + unequals.size)
+fn Search.new(problem: Problem, spare: Int?, edit budget: Budget) -> Search {
+  budget.spend(:index_rule, problem.size())
+  Problem { ranges, gaps, unequals } = problem
   count = ranges.size
   var search = Search {
-    ranges,
-    values: problem.starting_values(ranges, gaps, edit budget),
+    problem,
+    drag: Drag.new(problem, spare),
+    values: starting_values(ranges, gaps, edit budget),
     ceilings: ranges.map(range => Ceiling { value: range.high }),
     links_by_lower: Links { of: List.filled(count, []) },
     links_by_upper: Links { of: List.filled(count, []) },
@@ -134,7 +191,14 @@ fn Search.add_link(edit self, link: Link) {
 }
 
 fn Search.step(edit self, edit budget: Budget) -> Outcome {
-  unequal = @violations.next(@values, edit budget) else return :solved(@values)
+  unequal = @violations.next(@values, edit @drag, edit budget) else return :solved(@values)
+  owner = @problem.owner(unequal)
+  if @drag.is_too_great(owner) {
+    @set_aside.add(owner)
+    @violations.skip()
+    return :unfinished
+  }
+
   if @separate(unequal, edit budget) { :unfinished } else { :impossible }
 }
 
@@ -145,7 +209,16 @@ fn Search.separate(edit self, unequal: Unequal, edit budget: Budget) -> Bool {
   var second = Gap { lower: left, upper: right, least: 1 - offset }
   if @headroom(right) >= @headroom(left) { swap(edit first, edit second) }
 
-  @decisions.push(Decision { gap: first, untried: second, trail_size: @trail.size })
+  owner = @problem.owner(unequal)
+  drag_before = @drag.used(owner)
+  @decisions.push(Decision {
+    gap: first,
+    untried: second,
+    trail_size: @trail.size,
+    owner,
+    drag_before,
+  })
+
   while @apply_last_decision(edit budget) is some(blame) {
     if not @backjump(blame, edit budget) { return false }
   }
@@ -161,6 +234,7 @@ fn Search.apply_last_decision(edit self, edit budget: Budget) -> Blame? {
   last = @decisions.size - 1
   link = Link { gap: @decisions[last].gap, decision: last }
   @add_link(link)
+  (links_before, gaps_before) = (@links_followed, @gaps_followed)
   if @lower_ceilings(link, edit budget) is some(stuck) {
     return @blame_for(stuck, last, edit budget)
   }
@@ -175,6 +249,7 @@ fn Search.apply_last_decision(edit self, edit budget: Budget) -> Blame? {
   }
 
   @raise_values(link, edit budget)
+  @drag.charge(@decisions[last].owner, @gaps_followed - gaps_before, @links_followed - links_before)
   none
 }
 
@@ -182,15 +257,14 @@ fn Search.apply_last_decision(edit self, edit budget: Budget) -> Blame? {
 fn Search.lower_ceilings(edit self, added: Link, edit budget: Budget) -> Size? {
   @pending.push_back(added)
   while @pending.pop_front() is some(link) {
-    @links_followed += 1
-    budget.spend(:follow_link, 1)
+    @count_link(link, edit budget)
     Gap { lower, upper, least } = link.gap
     limit = @ceilings[upper].value - least
     if @ceilings[lower].value <= limit { continue }
 
     budget.spend(:move_value, 1)
     @trail.push((lower, replace(edit @ceilings[lower], Ceiling { value: limit, cause: link })))
-    if lower == added.gap.upper or limit < @ranges[lower].low {
+    if lower == added.gap.upper or limit < @problem.ranges[lower].low {
       @pending.clear()
       return lower
     }
@@ -204,8 +278,7 @@ fn Search.lower_ceilings(edit self, added: Link, edit budget: Budget) -> Size? {
 fn Search.raise_values(edit self, added: Link, edit budget: Budget) {
   @pending.push_back(added)
   while @pending.pop_front() is some(link) {
-    @links_followed += 1
-    budget.spend(:follow_link, 1)
+    @count_link(link, edit budget)
     Gap { lower, upper, least } = link.gap
     needed = @values[lower] + least
     if @values[upper] >= needed { continue }
@@ -215,6 +288,12 @@ fn Search.raise_values(edit self, added: Link, edit budget: Budget) {
     @violations.recheck(upper)
     for next in @links_by_lower.of[upper] { @pending.push_back(next) }
   }
+}
+
+fn Search.count_link(edit self, link: Link, edit budget: Budget) {
+  budget.spend(:follow_link, 1)
+  @links_followed += 1
+  if link.decision is none { @gaps_followed += 1 }
 }
 
 // Follows the links that lowered a ceiling. They either end, or loop through the last decision.
@@ -238,7 +317,7 @@ fn Search.backjump(edit self, take blame: Blame, edit budget: Budget) -> Bool {
     @undo(decision)
     if not blame.swap_remove(@decisions.size) { continue }
     if decision.untried is some(gap) {
-      @decisions.push(Decision { gap, untried: none, blame, trail_size: @trail.size })
+      @decisions.push(Decision { ..decision, gap, untried: none, blame })
       return true
     }
 
@@ -255,6 +334,7 @@ fn Search.undo(edit self, decision: Decision) {
   @links_by_upper.remove(decision.gap.upper, @decisions.size)
   for (variable, ceiling) in reverse @trail[decision.trail_size..] { @ceilings[variable] = ceiling }
   @trail.truncate(decision.trail_size)
+  @drag.set_used(decision.owner, decision.drag_before)
 }
 
 // For each variable, the links that have it at one end.

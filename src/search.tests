@@ -1,4 +1,5 @@
 import random
+import ./bounds { Range }
 import ./budget { usual_limit }
 
 fn solve(
@@ -9,7 +10,7 @@ fn solve(
 ) -> List<i128>? {
   var budget = Budget.new(limit)
   narrowed = try bounds.narrow(ranges, gaps, edit budget)
-  choose_values(narrowed, gaps, unequals, edit budget)
+  choose_values(Problem { ranges: narrowed, gaps, unequals }, :usual_values, edit budget)
 }
 
 // Looks only at the variables that have values so far.
@@ -37,14 +38,20 @@ fn can_extend(values: List<i128>, ranges: [Range], gaps: [Gap], unequals: [Unequ
 }
 
 // A race could hide a wrong answer from its loser, so each search is also run by itself.
-type Method = race | decisions_alone | trials_alone
+type Method = race | decisions_alone | trials_alone | tightened | guessed
 
 fn solve_by(method: Method, ranges: [Range], gaps: [Gap], unequals: [Unequal]) -> List<i128>? {
   if method is :race { return solve(ranges, gaps, unequals) }
 
   var budget = Budget.new(none)
   whole = Problem { ranges: try bounds.narrow(ranges, gaps, edit budget), gaps, unequals }
-  var search = Search.new(whole.ranges, gaps, unequals, edit budget), trials = Trials.new(whole)
+  if method is :tightened {
+    return choose_values(try shortcuts.tighten(whole, edit budget), :any_values, edit budget)
+  }
+
+  if method is :guessed and shortcuts.guess(whole, edit budget) is some(values) { return values }
+
+  var search = Search.new(whole, none, edit budget), trials = Trials.new(whole)
   loop {
     match if method is :trials_alone {
       trials.step(edit budget)
@@ -129,6 +136,69 @@ test "the same holds where runs of values are ruled out" {
   }
 
   expect 40 < solved_count < 160
+}
+
+// A table's rows, with drawn rules between those that are near each other. Variable 0 is a
+// constant.
+fn drawn_table(seed: Int, count: Size) -> Problem {
+  var rng = random.new(seed), gaps = List<Gap>(), unequals = List<Unequal>()
+  range = Range { low: -rng.below(2) * rng.below(count), high: count / 2 + rng.below(count) }
+  for row in 2..count {
+    gaps.push(Gap { lower: row - 1, upper: row, least: if rng.below(9) == 0 { -1 } else { 0 } })
+    if rng.below(9) == 0 {
+      gaps.push(Gap { lower: row, upper: row - 1, least: -rng.below(4) })
+    }
+
+    earlier = max(row - 1 - rng.below(3), 1)
+    if rng.below(4) > 0 {
+      unequals.push(Unequal { left: row, right: earlier, offset: rng.below(5) / 4 })
+    }
+
+    if rng.below(4) == 0 {
+      unequals.push(Unequal { left: 0, right: row, offset: -rng.below(row) })
+    }
+  }
+
+  Problem { ranges: [Range { low: 0, high: 0 }] + List.filled(count - 1, range), gaps, unequals }
+}
+
+test "the same holds for short tables, going up or down" {
+  var solved_count = 0
+  for seed in 0..600 {
+    rising = drawn_table(seed, 4 + seed % 5)
+    Problem { ranges, gaps, unequals } = if seed % 2 == 0 { rising } else { rising.mirrored() }
+    if is_solved(ranges, gaps, unequals) { solved_count += 1 }
+  }
+
+  expect 300 < solved_count < 580
+}
+
+test "setting a table aside changes neither whether it's solved, nor the values beside it" {
+  var set_aside_count = 0
+  for seed in 0..200 {
+    var budget = Budget.new(none), whole = drawn_table(seed, 80)
+    whole.ranges = bounds.narrow(whole.ranges, whole.gaps, edit budget) else continue
+    whole.ranges.extend([any_i64, any_i64])
+    whole.unequals.push(Unequal { left: 81, right: 80, offset: 0 })
+
+    var search = Search.new(whole, 0, edit budget)
+    while search.step(edit budget) is :unfinished {}
+    if not search.set_aside.is_empty() { set_aside_count += 1 }
+
+    usual = choose_values(whole, :usual_values, edit budget)
+    hasty = choose_values(whole, :any_values, edit budget)
+    expect (hasty is none) == (usual is none)
+    (some(expected), some(values)) = (usual, hasty) else continue
+    expect is_allowed(values, whole.gaps, whole.unequals)
+    for i, range in whole.ranges { expect range.low <= values[i] <= range.high }
+
+    // A dead end anywhere hands every piece to the race.
+    var patient = Search.new(whole, none, edit budget)
+    while patient.step(edit budget) is :unfinished {}
+    if not patient.has_gone_back { expect values[80..] == expected[80..] }
+  }
+
+  expect set_aside_count > 100
 }
 
 const any_i64 = Range { low: Int.min_value(), high: Int.max_value() }

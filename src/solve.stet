@@ -5,8 +5,8 @@ import ./budget { Budget, Undecided }
 import ./description { Description, Number, Relation }
 import ./layouts { Layouts }
 import ./places { Clash, PlaceId, Places }
-import ./problem { Unequal }
-import ./search
+import ./problem { Problem, Unequal }
+import ./search { Wanted }
 
 // `range` is what the facts leave of the field's range, before any `!=` is considered.
 pub data Choice { value: i128, range: Range }
@@ -17,10 +17,14 @@ pub data Solution { places: Places, numbers: Map<PlaceId, Choice> }
 pub type Term { place: PlaceId?, constant: i128 }
 
 // `chosen` has positions in Description.facts.
-pub fn solve(description: Description, chosen: [Size], edit budget: Budget) -> Solution
-    fails Clash | Undecided {
+pub fn solve(
+  description: Description,
+  chosen: [Size],
+  edit budget: Budget,
+  wanted: Wanted = :usual_values,
+) -> Solution fails Clash | Undecided {
   (places, relations) = make_places(description, chosen, edit budget)
-  numbers = choose_numbers(description.layouts, places, relations, edit budget)
+  numbers = choose_numbers(description.layouts, places, relations, wanted, edit budget)
   Solution { places, numbers }
 }
 
@@ -77,6 +81,7 @@ fn choose_numbers(
   layouts: Layouts,
   places: Places,
   relations: [(Term, Relation, Term)],
+  wanted: Wanted,
   edit budget: Budget,
 ) -> Map<PlaceId, Choice> {
   var system = System {}
@@ -86,13 +91,14 @@ fn choose_numbers(
     system.relate(first, relation, second, right.constant - left.constant)
   }
 
+  budget.spend(:make_rule, system.ranges.size + system.gaps.size + system.unequals.size)
   ranges = bounds.narrow(system.ranges, system.gaps, edit budget) else fail Clash.no_values
-  values = search.choose_values(ranges, system.gaps, system.unequals, edit budget)
-    else fail Clash.no_values
+  problem = Problem { ranges, gaps: take system.gaps, unequals: take system.unequals }
+  values = search.choose_values(problem, wanted, edit budget) else fail Clash.no_values
 
   var numbers = Map<PlaceId, Choice>()
   for place, variable in system.variables {
-    numbers[place] = Choice { value: values[variable], range: ranges[variable] }
+    numbers[place] = Choice { value: values[variable], range: problem.ranges[variable] }
   }
 
   numbers

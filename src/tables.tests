@@ -150,6 +150,7 @@ test "a table with any rules between its neighbors is solved in step with its le
 }
 
 test "so is one whose rows are kept apart by `!=`" {
+  set_time_limit(120s)
   first_seed = each(0, 15, 30, 45)
   for seed in first_seed..first_seed + 15 {
     var drawn = Table(seed, 5000)

@@ -1,6 +1,7 @@
 // Finds the Unequals that some values violate, as those values change.
 import ./bounds { Range }
 import ./budget { Budget }
+import ./drag { Drag }
 import ./problem { Unequal }
 
 pub type Violations {
@@ -36,7 +37,12 @@ const visits_before_index = 16
 
 // It stays with one variable until that has no violations, and the search prefers to move the
 // other. So, as in greedy graph coloring, variables that needn't differ keep sharing a value.
-pub fn Violations.next(edit self, values: [i128], edit budget: Budget) -> Unequal? {
+pub fn Violations.next(
+  edit self,
+  values: [i128],
+  edit drag: Drag,
+  edit budget: Budget,
+) -> Unequal? {
   loop {
     @remaining = @count_to_violation(values, edit budget)
     if @remaining > 0 { return @unequals_of[@variable][@remaining - 1] }
@@ -44,14 +50,19 @@ pub fn Violations.next(edit self, values: [i128], edit budget: Budget) -> Unequa
     @variable = try @unchecked.next()
     @remaining = @unequals_of[@variable].size
     if @remaining >= long_list { @count_visit(edit budget) }
-    @work += min(@remaining, @indexes.get(@variable)?.lookup_cost() else @remaining)
+    work = min(@remaining, @indexes.get(@variable)?.lookup_cost() else @remaining)
+    @work += work
+    drag.charge(@variable, 0, work)
   }
 }
+
+// Leaves the violation that `next` has just returned as it is.
+pub fn Violations.skip(edit self) { @remaining -= 1 }
 
 fn Violations.count_visit(edit self, edit budget: Budget) {
   @visits.increment(@variable)
   if @visits[@variable] == visits_before_index {
-    budget.spend(:index_rule, @remaining)
+    budget.spend(:index_unequal, @remaining)
     @indexes[@variable] = Index.new(@ranges, @unequals_of[@variable])
   }
 }

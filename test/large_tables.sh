@@ -54,3 +54,17 @@ expect_words rising 1 300000
 
 printf 'let x: i32\nx < 0\nfor i in 1..200000: x != -i\n' > falling
 expect_words falling 1 '2 ^ 32 - 200001'
+
+free_list='for i in 0..N - 1: b[i].start < b[i].end
+for i in 1..N - 1: b[i - 1].end <= b[i].start
+for i in 1..N - 1: b[i - 1].end != b[i].start'
+
+echo "$free_list" | blocks free_list 50000
+expect_words free_list 100000 i
+
+echo "$free_list" | blocks buried_in_free_list 20000
+expect_small_conflict buried_in_free_list
+
+printf '%s\nb[N - 1].end == 2 * N - 2\n' "$free_list" | blocks a_byte_short 20000
+run a_byte_short
+[ "$code" -eq 1 ] && grep -q '^fixture: conflict: ' err || fail "it exited with $code"

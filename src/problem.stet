@@ -17,6 +17,10 @@ pub data Problem { ranges: List<Range>, gaps: List<Gap> = [], unequals: List<Une
 
 pub fn Problem.size(self) -> Int { @ranges.size + @gaps.size + @unequals.size }
 
+// Whether runs of values are worth speeding up. Doing so can change which search wins a race, and
+// so which values are chosen.
+pub fn Problem.may_have_long_runs(self) -> Bool { @unequals.size >= 1000 }
+
 pub fn Problem.is_violated_by(self, values: [i128]) -> Bool {
   @unequals.any(unequal => unequal.is_violated_by(values))
 }

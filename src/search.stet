@@ -165,16 +165,15 @@ type Search {
 
 fn Search.new(problem: Problem, spare: Int?, edit budget: Budget) -> Search {
   budget.spend(:index_rule, problem.size())
-  Problem { ranges, gaps, unequals } = problem
-  count = ranges.size
+  Problem { ranges, gaps, .. } = problem
   var search = Search {
     problem,
     drag: Drag.new(problem, spare),
     values: starting_values(ranges, gaps, edit budget),
     ceilings: ranges.map(range => Ceiling { value: range.high }),
-    links_by_lower: Links { of: List.filled(count, []) },
-    links_by_upper: Links { of: List.filled(count, []) },
-    violations: Violations.new(ranges, unequals),
+    links_by_lower: Links.new(problem),
+    links_by_upper: Links.new(problem),
+    violations: Violations.new(problem),
   }
 
   for gap in gaps { search.add_link(Link { gap, decision: none }) }
@@ -340,7 +339,12 @@ fn Search.undo(edit self, decision: Decision) {
 // For each variable, the links that have it at one end.
 type Links {
   of: List<List<Link>>,
+  may_replace: Bool,
   replaced: List<(Size, Link)> = [],  // Each is put back when that decision is undone.
+}
+
+fn Links.new(problem: Problem) -> Links {
+  Links { of: List.filled(problem.ranges.size, []), may_replace: problem.may_have_long_runs() }
 }
 
 // A run of values takes a decision for each, between the same two variables. Each implies those
@@ -349,7 +353,8 @@ const long_run = 16
 
 fn Links.add(edit self, variable: Size, link: Link) {
   edit links = @of[variable]
-  if link.decision is some(decision)
+  if @may_replace
+      and link.decision is some(decision)
       and links.size >= long_run
       and links.last_items(long_run).all(earlier => earlier.gap.is_implied_by(link.gap)) {
     @replaced.push((decision, replace(edit links[links.size - 1], link)))

@@ -126,7 +126,8 @@ test "the same holds where runs of values are ruled out" {
     ranges = [Range { low: 0, high: 0 }, Range { low: -5, high: 30 }, Range { low: -5, high: 30 }]
     var unequals = List<Unequal>()
     for (left, right) in [(1, 0), (0, 2), (2, 1)] {
-      for offset in -35..=35 {
+      // Most of these are out of reach, but it takes many for a run to be sped up.
+      for offset in -200..=200 {
         if rng.below(14) > 0 { unequals.push(Unequal { left, right, offset }) }
       }
     }

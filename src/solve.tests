@@ -44,3 +44,16 @@ test "merged objects share their numbers, whichever fact comes first" {
 test "a difference holds against a merge that's stated later" {
   expect numbers_for("a.next != b.next\n&a == &b") fails Clash.same_and_different
 }
+
+// Many values would do. These are the ones that have always been chosen.
+test "speeding up long runs of values leaves the choices among short ones alone" {
+  facts = """
+    let v: [3]i8
+    v[0] <= v[2] + 3
+    v[2] <= 89
+    for i in -19..33: v[2] != -i
+    for i in -43..87: v[2] != v[1] - i
+    v[1] <= 85
+    """
+  expect numbers_for(facts) == ["0 in -128..92", "20 in -128..89", "-24 in -128..85"]
+}

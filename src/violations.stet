@@ -2,10 +2,10 @@
 import ./bounds { Range }
 import ./budget { Budget }
 import ./drag { Drag }
-import ./problem { Unequal }
+import ./problem { Problem, Unequal }
 
 pub type Violations {
-  ranges: [Range],
+  problem: read Problem,
   unequals_of: List<List<Unequal>>,  // each is listed twice, with either variable on the left
   unchecked: Worklist,               // has a variable of each violated Unequal that isn't in hand
   // The first `remaining` Unequals of this variable are in hand, and are checked from the last.
@@ -16,7 +16,8 @@ pub type Violations {
   pub readonly work: Int = 0,  // about how many Unequals it has looked at
 }
 
-pub fn Violations.new(ranges: [Range], unequals: [Unequal]) -> Violations {
+pub fn Violations.new(problem: Problem) -> Violations {
+  Problem { ranges, unequals, .. } = problem
   var unequals_of = List.filled(ranges.size, List<Unequal>()), unchecked = Worklist.new(ranges.size)
   for unequal in unequals {
     unequals_of[unequal.left].push(unequal)
@@ -25,7 +26,7 @@ pub fn Violations.new(ranges: [Range], unequals: [Unequal]) -> Violations {
 
   for variable in 0..ranges.size { unchecked.add(variable) }
 
-  Violations { ranges, unequals_of, unchecked }
+  Violations { problem, unequals_of, unchecked }
 }
 
 // Call this whenever a variable's value changes.
@@ -49,7 +50,7 @@ pub fn Violations.next(
 
     @variable = try @unchecked.next()
     @remaining = @unequals_of[@variable].size
-    if @remaining >= long_list { @count_visit(edit budget) }
+    if @remaining >= long_list and @problem.may_have_long_runs() { @count_visit(edit budget) }
     work = min(@remaining, @indexes.get(@variable)?.lookup_cost() else @remaining)
     @work += work
     drag.charge(@variable, 0, work)
@@ -63,7 +64,7 @@ fn Violations.count_visit(edit self, edit budget: Budget) {
   @visits.increment(@variable)
   if @visits[@variable] == visits_before_index {
     budget.spend(:index_unequal, @remaining)
-    @indexes[@variable] = Index.new(@ranges, @unequals_of[@variable])
+    @indexes[@variable] = Index.new(@problem.ranges, @unequals_of[@variable])
   }
 }
 

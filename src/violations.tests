@@ -10,7 +10,8 @@ test "an index finds the same violation as reading the list from its end" {
       Unequal { left: 0, right: 1 + rng.below(4), offset: rng.below(200) - 100 }
     })
 
-    var violations = Violations.new(ranges, unequals)
+    problem = Problem { ranges, unequals }
+    var violations = Violations.new(problem)
     violations.indexes[0] = Index.new(ranges, unequals)
     for _ in 0..200 {
       values = List.filled_by(3, _ => i128(rng.below(199) - 99)) + [i128(0), 7]

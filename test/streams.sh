@@ -41,4 +41,10 @@ check 'mkfifo fifo; cat fifo > image & "$PROGRAM" facts -o fifo > map 2> other; 
 # A map that can't be printed is a failure, wherever it was to go.
 check '"$PROGRAM" facts -o /dev/stdout > image 2> /dev/full || [ $? -ne 3 ] || cp expected_map map'
 
+# Runs a command that should succeed, and leave just the image in `image`.
+check_alone() { check "$1; cp expected_map map"; }
+
+check_alone '"$PROGRAM" facts -o /dev/stdout > image 2>&1'
+check_alone '"$PROGRAM" facts -o /dev/stdout 2>&1 | cat > image'
+
 [ "$failures" -eq 0 ]

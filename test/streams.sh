@@ -1,6 +1,6 @@
 #!/bin/sh
-# However -o and standard output are connected, the image arrives alone, and the map arrives whole:
-# on standard error if the two lead to one place, and otherwise on standard output.
+# However -o and the standard streams are connected, the image arrives alone. The map arrives whole
+# on standard output, or else on standard error, unless both lead to the image.
 set -eu
 
 # Both the image and the map are larger than a pipe's buffer.
@@ -46,5 +46,30 @@ check_alone() { check "$1; cp expected_map map"; }
 
 check_alone '"$PROGRAM" facts -o /dev/stdout > image 2>&1'
 check_alone '"$PROGRAM" facts -o /dev/stdout 2>&1 | cat > image'
+
+# Descriptor 3 leads to the image, which is a file or a pipe. Each stream goes there or elsewhere.
+for sink in '> image' '>> image' '| cat > image'; do
+  for streams in '> map 2> other' '> map 2>&3' '>&3 2> map' '>&3 2>&3'; do
+    names=/dev/fd/3
+    case $streams in '>&3'*) names="$names /dev/stdout /dev/fd/1" ;; esac
+    case $streams in *'2>&3') names="$names /dev/stderr /dev/fd/2" ;; esac
+    case $sink in '>'*) names="$names image" ;; esac
+    for name in $names; do
+      command="{ \"\$PROGRAM\" facts -o $name $streams; } 3>&1"
+      case $sink in '>'*) command="{ $command; } $sink" ;; *) command="$command $sink" ;; esac
+      case $streams in *map*) check "$command" ;; *) check_alone "$command" ;; esac
+    done
+  done
+done
+
+check_alone 'mkfifo fifo; cat fifo > image & "$PROGRAM" facts -o fifo > fifo 2>&1; wait $!'
+
+# A terminal shows both, and a run that fails says why.
+printf 'let a: [2]u8\na[0] == 79\na[1] == 75\n' > ok
+script -qec '"$PROGRAM" ok -o /dev/stdout' /dev/null < /dev/null > shown
+grep -q '^OK2 bytes at 0x10000' shown
+
+echo 'a[0] == 0' | "$PROGRAM" ok - -o /dev/stdout > shown 2>&1 || [ $? -eq 1 ]
+grep -q '^fixture: conflict: ' shown
 
 [ "$failures" -eq 0 ]

@@ -1,7 +1,7 @@
 // The command: it reads the files, and then writes the image and its map, or shows a conflict.
 import cli
 import io
-import unix { Stderr }
+import unix { Stderr, Terminal }
 import ./budget { Undecided, usual_limit }
 import ./build
 import ./conflict
@@ -101,21 +101,31 @@ fn is_read_from(input: cli.FileOrDash, file: cli.File) -> Bool {
   io.stat(file.path()) is some(found) and found.is_same_file(redirected)
 }
 
-fn is_standard_output(file: cli.File) -> Bool {
-  stdout = io.stat("/dev/stdout") else return false
-  io.stat(file.path()) is some(found) and found.is_same_file(stdout)
+fn leads_to(stream: Path, file: cli.File) -> Bool {
+  target = io.stat(stream) else return false
+  io.stat(file.path()) is some(found) and found.is_same_file(target)
+}
+
+type MapStream = output | error | neither
+
+// The map keeps out of the image's file or pipe, but a terminal can show both.
+fn map_stream_beside(image: cli.File) -> MapStream {
+  if not leads_to("/dev/stdout", image) { return :output }
+  if Terminal.is_terminal(:error) or not leads_to("/dev/stderr", image) { :error } else { :neither }
 }
 
 // A proof can't see what's passed to `add`, so this should stay too simple to be wrong.
 fn save_image(out: cli.File, bytes: [u8]) { io.save_or_print(out.path(), add => add(bytes)) }
 
-fn print_map(map: Str, is_stdout_taken: Bool) {
-  if not is_stdout_taken {
-    io.with_stdout(add => add(map)) catch e {
+fn print_map(map: Str, stream: MapStream) {
+  match stream {
+    :output => io.with_stdout(add => add(map)) catch e {
       fail Failure.write_failed("the map is incomplete: {e}")
     }
-  } else if Stderr.write(map) is :failed(_) {
-    fail Failure.write_failed("the map is incomplete: standard error can't be written")
+    :error => if Stderr.write(map) is :failed(_) {
+      fail Failure.write_failed("the map is incomplete: standard error can't be written")
+    }
+    :neither => {}
   }
 }
 
@@ -159,18 +169,18 @@ fn run(options: Options) {
   }
 
   map = memory_map.render(description, fixture)
-  var is_stdout_taken = false
+  var map_stream = MapStream.output
   if options.out is some(out) {
     {
       // This has to be asked first, since saving gives the name a new file.
-      is_stdout_taken = is_standard_output(out)
+      map_stream = map_stream_beside(out)
       save_image(out, fixture.image.bytes)
     } catch e {
       fail Failure.write_failed("{e}")
     }
   }
 
-  print_map(map, is_stdout_taken)
+  print_map(map, map_stream)
 }
 
 fn main() -> u8 {

@@ -14,8 +14,8 @@ pub table Task    | cost: Int {
   make_place      | 22
   make_rule       | 30  // and again when a problem is split
   sort_rule       | 11  // in bounds.stet
-  follow_gap      | 8
-  raise_value     | 8
+  follow_gap      | 4
+  raise_value     | 12
   index_rule      | 15  // in search.stet and violations.stet
   index_unequal   | 45
   check_unequal   | 3

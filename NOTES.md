@@ -1,9 +1,12 @@
 # Notes
 
 ## Open questions about the spec
-- Does "the fill never changes the exit code" cover running out of memory? It's taken not to. Zeros
-  that are never touched take up no memory, but any other fill does. So an image that's larger than
-  the free memory may be built with a fill of 0, and be stopped with any other.
+- Which comes first, if choosing numbers in the usual way would take time by the square of a table's
+  length? Time is taken to. That only arises where a `!=` in each row moves the other rows, and from
+  several hundred rows up. If each `!=` can only go one way, as in a free list, the numbers come out
+  the same. If either of two fields could move, another choice may be made, there and in the rest
+  of that input. So may one among 1,000 or more `!=` facts that rule out runs of values for several
+  fields, if the search meets a dead end.
 
 ## Rules that must always hold
 1. Every fact that I stated is true of the bytes that I get, for every value in its ranges.
@@ -21,7 +24,12 @@
     bytes, map and exit code as its facts written out in order.
 11. Every byte that no fact mentions holds the fill.
 12. The fill never changes the image's size, where an object is, the numbers in my facts, a conflict
-    or the exit code. `--fill 0` gives the same answer as no `--fill`.
+    or the exit code, except that it may make memory run out, which exits with 102. `--fill 0` gives
+    the same answer as no `--fill`.
+13. Ordered tables and runs of ruled-out values take time and memory roughly in step with their
+    length, whatever the order of my lines or of a comparison's sides.
+14. Leaving out the facts that a conflict doesn't need keeps to its limit.
+15. A file or pipe that receives my image gets no map mixed into it.
 
 ## Other rules
 - `a == b` on two records is refused. `&a == &b` and equal pointers merge them.
@@ -65,8 +73,9 @@
   in the input, and so is a type or an image of more than 2^48 bytes.
 - An image may not be saved over one of the inputs, even one that's redirected to standard input.
   A file that's piped in, as by `cat`, can't be recognized.
-- The map goes to standard error even if the image and standard output share only /dev/null. If
-  standard error leads to the image as well, as after `2>&1`, the map isn't kept out of it.
+- A socket, or a device that isn't a terminal, counts as a file when the map is kept out of the
+  image. So the map goes to standard error even if the image and standard output share only
+  /dev/null.
 - A record has at least one field, and an array at least one element.
 - After one group's search has given up, the other groups are still searched for a conflict. Each
   search that gives up leaves an eighth of its limit to the next.

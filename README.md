@@ -40,7 +40,9 @@ Several files are read in order, and `-` is standard input:
 `--base ADDRESS`, `--pointer-size 2|4|8` and `--endian little|big` describe the machine. The base
 is 0x10000 by default, or 0x1000 with 2-byte pointers. Without `-o`, only the map is printed. If
 the image goes to the same file or pipe as standard output, as with `-o /dev/stdout`, the map goes
-to standard error.
+to standard error. If that leads there too, as after `2>&1`, the image is written alone, no map is
+printed, and the run still exits with 0. A terminal shows both, and a run that fails prints its
+message as usual.
 
 `--fill BYTE` puts junk in every byte that no fact mentions, so that wrong code can't pass by
 finding a zero there. That's padding, the rest of a union, and each number or pointer that no fact
@@ -121,6 +123,12 @@ Each fact that a `for` line states counts by itself. A conflict or a mistake sho
 
 The list with N = 1500, or the ring with 100,000 slots, builds in under a second.
 
+An ordered table takes time and memory roughly in step with its length, in whatever order you write
+its lines and their sides. So does a run of values that `!=` rules out. 100,000 blocks in order, a
+free list of 50,000 that don't touch, or a run of 300,000 values takes about a second or less. A
+table can still be slow or undecided if its `!=` facts make a puzzle, where moving one row up has to
+be taken back because of the rows around it.
+
 ## The limits
 **Ranges and repeats.** In one run, variables may take 2,000,000 values in all, and repeats may
 stand for 10,000,000 steps in all. More is a mistake, which says "too many", unless you give
@@ -175,6 +183,8 @@ any image which passes has these properties, which src/meaning.stet spells out:
 - A stored number or pointer reads back the same, and changes no other bytes.
 - Each `+`, `-`, `*`, `/` and `%` gives the exact answer, with `/` rounding down. It's refused just
   when the divisor isn't above zero or the answer needs more than 64 bits, apart from its sign.
+- The work that's counted for leaving out a conflict's facts never passes the limit that it's given.
+  That the count follows the time taken is only measured.
 - Without `--no-limit`, a range or a repeat is refused just when its count takes the total past the
   limit. That the count is right is only tested, at each limit and one past it.
 
@@ -198,6 +208,9 @@ compare the program with plain versions that share none of its code.
 - On a few families of input: a limit withholds an answer but never changes it, large easy input is
   built whatever the limit, and hard input gets an answer. With `RUN_SECONDS=10`, the scripts in
   test/ and slow/ check that a real build gives those answers in time.
+- The counted work stays within a fixed amount for each fact, plus a fixed start if a table has
+  `!=`. That's tried on drawn tables of 1,000 or 5,000 rows and on runs of values, with their lines,
+  sides and rows in any order. Larger ones are run on fixed examples.
 - The map agrees with the image: each address, size, value and pointer target, and where each named
   object is. A byte that it gives no value holds the fill.
 - A fill takes the place of zero in just the bytes that no fact mentions, and changes nothing else
@@ -212,5 +225,5 @@ compare the program with plain versions that share none of its code.
 - The parser, and that sizes and offsets are exactly C's. With 8-byte pointers, a C compiler judges
   300 drawn records, and a C program walks one image.
 - On fixed examples only: the wording of messages, the exit codes, the order of objects, which value
-  in a range is chosen, that no input is overwritten, that the map stays out of an image that's sent
-  to standard output, and that a write which fails leaves the old image or the new one.
+  in a range is chosen, that no input is overwritten, that the map stays out of the image wherever
+  the standard streams lead, and that a write which fails leaves the old image or the new one.

@@ -183,8 +183,8 @@ any image which passes has these properties, which src/meaning.stet spells out:
 - A stored number or pointer reads back the same, and changes no other bytes.
 - Each `+`, `-`, `*`, `/` and `%` gives the exact answer, with `/` rounding down. It's refused just
   when the divisor isn't above zero or the answer needs more than 64 bits, apart from its sign.
-- The work that's counted for leaving out a conflict's facts never passes the limit that it's given.
-  That the count follows the time taken is only measured.
+- A step of work that's counted is refused if it would pass the limit on leaving out a conflict's
+  facts. That every step is counted, in proportion to its time, is only measured.
 - Without `--no-limit`, a range or a repeat is refused just when its count takes the total past the
   limit. That the count is right is only tested, at each limit and one past it.
 

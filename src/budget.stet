@@ -49,6 +49,9 @@ pub fn Budget.new(search_limit: Int?, total_limit: Size? = none) -> Budget {
 
 // Fails if the total limit doesn't cover the work, so no loop that's counted can run past it.
 pub fn Budget.spend(edit self, task: Task, count: Int) fails Undecided {
+  claim if succeeds { @spent == old @spent + task.cost * count }
+  claim @total_limit == old @total_limit
+
   total = @spent + task.cost * count
   if @total_limit is some(limit) and total > limit {
     @spent = limit

@@ -3,9 +3,9 @@
 ## Open questions about the spec
 - Which comes first, if choosing numbers in the usual way would take time by the square of a table's
   length? Time is taken to. That only arises where a `!=` in each row moves the other rows, and from
-  several hundred rows up. If the fields are unsigned and each `!=` can only go one way, as in a free
-  list, the numbers come out the same. Otherwise another choice may be made, there and in the rest
-  of that input. So may one among 1,000 or more `!=` facts that rule out runs of values, if the
+  several hundred rows up. If the fields are unsigned and each `!=` can only go one way, as in a
+  free list, the numbers come out the same. Otherwise another choice may be made, there and in the
+  rest of that input. So may one among 1,000 or more `!=` facts that rule out runs of values, if the
   search meets a dead end.
 
 ## Rules that must always hold

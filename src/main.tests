@@ -591,3 +591,163 @@ test "a reader that goes away ends the tool with 141" with scenarios {
     expect process.wait_for_exit(1m) == 141
   })
 }
+
+test "README.md's ring is built, and can't be saved over its own facts" with scenarios {
+  facts = """
+    struct Node \{ count: u32, next: *Node }
+    let head: *Node
+
+    head.next.next.count > 5
+    head.next.next.next == head
+
+    """
+  map = """
+    56 bytes at 0x10000, 8-byte pointers, little-endian
+
+    offset  address  size  name      type   value
+         0  0x10000     8  head      *Node  &#1
+         8  0x10008    16  #1        Node
+        16  0x10010     8  #1.next   *Node  &#2
+        24  0x10018    16  #2        Node
+        32  0x10020     8  #2.next   *Node  &#3
+        40  0x10028    16  #3        Node
+        40  0x10028     4  #3.count  u32    6 in 6..4294967295
+        48  0x10030     8  #3.next   *Node  &#1
+
+    """
+  with_tool(() => {
+    write_file("ring.facts", facts)
+    expect run_command("ring.facts -o ring.bin") == CommandResult { stdout: map }
+    expect read_file_bytes("ring.bin")?.load_le64s(word => word)
+      == [0x10008, 0, 0x10018, 0, 0x10028, 6, 0x10008]
+
+    stderr = "fixture: ring.facts: the image would overwrite this input\n"
+    expect run_command("ring.facts -o ./ring.facts") == CommandResult { exit_code: 2, stderr }
+    expect read_file("ring.facts") == facts
+  })
+}
+
+test "the map shows merged objects, and one that's inside another" with scenarios {
+  input = """
+    struct Link \{ next: *Link }
+    struct Task \{ prio: i16, link: Link }
+    let queue: *Link
+    let task: Task
+    let twin: Task
+    let hook: Link
+    &task == &twin
+    queue == &task.link
+    &hook == queue
+    hook.next == queue
+    -9 < twin.prio < -2
+    """
+  map = """
+    12 bytes at 0x10000, 4-byte pointers, big-endian
+
+    offset  address  size  name            type   value
+         0  0x10000     4  queue           *Link  &task.link
+         4  0x10004     8  task            Task
+         4  0x10004     8  twin            Task   is task
+         4  0x10004     2  task.prio       i16    -3 in -8..-3
+         8  0x10008     4  hook            Link   is task.link
+         8  0x10008     4  task.link.next  *Link  &task.link
+
+    """
+  with_tool(() => {
+    expect run_command("- --pointer-size 4 --endian big", input: input)
+      == CommandResult { stdout: map }
+  })
+}
+
+test "a pointer is null, has a new object or holds the fill, as the facts need" with scenarios {
+  input = """
+    let p: *u8
+    let q: *u8
+    let r: *u8
+    let s: *u8
+    let wild: *u8
+    p != q
+    r == s
+    """
+  map = """
+    11 bytes at 0x1000, 2-byte pointers, little-endian, filled with 0x2e
+
+    offset  address  size  name  type  value
+         0   0x1000     2  p     *u8   &#1
+         2   0x1002     2  q     *u8   null
+         4   0x1004     2  r     *u8   null
+         6   0x1006     2  s     *u8   null
+         8   0x1008     2  wild  *u8   0x2e2e
+        10   0x100a     1  #1    u8    46
+
+    """
+  with_tool(() => {
+    expect run_command("- --pointer-size 2 --fill 0x2e", input: input)
+      == CommandResult { stdout: map }
+  })
+}
+
+test "a Latin square gets the numbers that the search comes to first" with scenarios {
+  input = """
+    let g: [4][4]u8
+    for r in 0..3, c in 0..3: 49 <= g[r][c] <= 52
+    for r in 0..3, i in 0..3, j in i + 1..3: g[r][i] != g[r][j]
+    for c in 0..3, i in 0..3, j in i + 1..3: g[i][c] != g[j][c]
+    for i in 0..3: g[i][i] == 52 - i
+    g[0][1] < g[0][2]
+    """
+  with_tool(() => {
+    result = run_command("- -o image", input: input)
+    expect result.exit_code == 0 and result.stdout.starts_with("16 bytes at 0x10000")
+    expect read_file("image") == "4132231414233241"
+  })
+}
+
+test "a conflict's lines are numbered and quoted through mixed line ends" with scenarios {
+  input = "struct Link \{ next: *Link }\r\nstruct Task \{ id: u8, run: Link, wait: Link }\r"
+    + "let a: Task\nlet b: Task\r\nlet p: *Link # the queue\r"
+    + "p == &a.run\r\na.id < b.id\rp == &b.wait\r\n"
+  stderr = """
+    fixture: conflict: one object would have to be both Task.run and Task.wait
+      -:6: p == &a.run
+      -:8: p == &b.wait
+
+    """
+  with_tool(() => {
+    expect run_command("-", input: input) == CommandResult { exit_code: 1, stderr }
+  })
+}
+
+test "a merge conflicts with an earlier difference between its pointers" with scenarios {
+  input = """
+    struct Node \{ key: u8, next: *Node }
+    let a: Node
+    let b: Node
+    a.next != b.next
+    a.key == 1
+    &a == &b
+    """
+  stderr = """
+    fixture: conflict: two pointers would have to be equal and also differ
+      -:4: a.next != b.next
+      -:6: &a == &b
+
+    """
+  with_tool(() => {
+    expect run_command("-", input: input) == CommandResult { exit_code: 1, stderr }
+  })
+}
+
+test "too many steps are shown ahead of a mistake in an earlier `for` line" with scenarios {
+  input = """
+    struct Node \{ key: u8, next: *Node }
+    let head: *Node
+    for i in 0..1: head.nothing == i
+    head.next\{10_000_001} == null
+    """
+  stderr = "fixture: -:4:11: too many steps: "
+    + "repeats may stand for 10,000,000 in all, unless you give --no-limit\n"
+  with_tool(() => {
+    expect run_command("-", input: input) == CommandResult { exit_code: 2, stderr }
+  })
+}

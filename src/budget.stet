@@ -16,11 +16,11 @@ pub table Task    | cost: Int {
   sort_rule       | 11  // in bounds.stet
   follow_gap      | 4
   raise_value     | 12
-  index_rule      | 15  // in search.stet and violations.stet
+  index_rule      | 15  // in decisions.stet and violations.stet
   index_unequal   | 45
   check_unequal   | 3
   decide          | 90
-  follow_link     | 5
+  follow_edge     | 5
   move_value      | 32
   trace_blame     | 6
   sweep_rule      | 60  // in shortcuts.stet

@@ -1,6 +1,8 @@
 import random
-import ./bounds { Range }
+import ./bounds { Gap, Range }
 import ./budget { usual_limit }
+import ./problem { Unequal }
+import ./trials { Trials }
 
 fn solve(
   ranges: [Range],
@@ -51,7 +53,7 @@ fn solve_by(method: Method, ranges: [Range], gaps: [Gap], unequals: [Unequal]) -
 
   if method is :guessed and shortcuts.guess(whole, edit budget) is some(values) { return values }
 
-  var search = Search.new(whole, none, edit budget), trials = Trials.new(whole)
+  var search = Decisions.new(whole, none, edit budget), trials = Trials.new(whole)
   loop {
     match if method is :trials_alone {
       trials.step(edit budget)
@@ -182,7 +184,7 @@ test "setting a table aside changes neither whether it's solved, nor the values 
     whole.ranges.extend([any_i64, any_i64])
     whole.unequals.push(Unequal { left: 81, right: 80, offset: 0 })
 
-    var search = Search.new(whole, 0, edit budget)
+    var search = Decisions.new(whole, 0, edit budget)
     while search.step(edit budget) is :unfinished {}
     if not search.set_aside.is_empty() { set_aside_count += 1 }
 
@@ -194,7 +196,7 @@ test "setting a table aside changes neither whether it's solved, nor the values 
     for i, range in whole.ranges { expect range.low <= values[i] <= range.high }
 
     // A dead end anywhere hands every piece to the race.
-    var patient = Search.new(whole, none, edit budget)
+    var patient = Decisions.new(whole, none, edit budget)
     while patient.step(edit budget) is :unfinished {}
     if not patient.has_gone_back { expect values[80..] == expected[80..] }
   }

@@ -1,0 +1,214 @@
+// Solves a problem by deciding which of two variables is the greater.
+//
+// It starts from values that keep the gaps. While two that have to differ are equal, it decides
+// which is the greater, and adds that as one more gap. At a dead end it goes back to the latest
+// decision that had a part in it (conflict-directed backjumping). It never tries values one by one,
+// so the width of a range costs nothing.
+import ./bounds { Gap }
+import ./budget { Budget }
+import ./drag { Drag }
+import ./edges { Edge, Edges }
+import ./problem { Outcome, Problem, Unequal, starting_values }
+import ./violations { Violations }
+
+// Positions in Decisions.stack. The gaps of those decisions can't all be kept.
+type Blame = Set<Size>
+
+type Decision {
+  gap: Gap,
+  untried: Gap?,         // the other way round, until this way has failed
+  blame: Blame = Set(),  // why the first way failed, once it has
+  trail_size: Size,
+  owner: Size,  // a variable in the piece that it's about
+  drag_before: Int,
+}
+
+// The highest value that a variable can have, and the edge that lowered it last.
+type Ceiling { value: i128, cause: Edge? = none }
+
+pub type Decisions {
+  problem: read Problem,
+  pub readonly values: List<i128>,  // always keep every edge, and are never above their ceilings
+  ceilings: List<Ceiling>,
+  edges_by_lower: Edges,
+  edges_by_upper: Edges,
+  violations: Violations,
+  pending: Deque<Edge> = Deque(),  // edges that a change has yet to be passed along
+  stack: List<Decision> = [],
+  trail: List<(Size, Ceiling)> = [],  // what the ceilings were before the decisions
+  pub readonly has_gone_back: Bool = false,
+  edges_followed: Int = 0,
+  gaps_followed: Int = 0,   // those edges that no decision added
+  pub readonly drag: Drag,  // of the decisions that stand
+  // variables in dragged pieces, whose values are no solution
+  pub readonly set_aside: Set<Size> = Set(),
+}
+
+pub fn Decisions.new(problem: Problem, spare: Int?, edit budget: Budget) -> Decisions {
+  budget.spend(:index_rule, problem.size())
+  Problem { ranges, gaps, .. } = problem
+  var decisions = Decisions {
+    problem,
+    drag: Drag.new(problem, spare),
+    values: starting_values(ranges, gaps, edit budget),
+    ceilings: ranges.map(range => Ceiling { value: range.high }),
+    edges_by_lower: Edges.new(problem),
+    edges_by_upper: Edges.new(problem),
+    violations: Violations.new(problem),
+  }
+
+  for gap in gaps { decisions.add_edge(Edge { gap, decision: none }) }
+
+  decisions
+}
+
+// Returns about how many rules it has looked at.
+pub fn Decisions.work(self) -> Int { @edges_followed + @violations.work }
+
+fn Decisions.add_edge(edit self, edge: Edge) {
+  @edges_by_lower.add(edge.gap.lower, edge)
+  @edges_by_upper.add(edge.gap.upper, edge)
+}
+
+pub fn Decisions.step(edit self, edit budget: Budget) -> Outcome {
+  unequal = @violations.next(@values, edit @drag, edit budget) else return :solved(@values)
+  owner = @problem.owner(unequal)
+  if @drag.is_too_great(owner) {
+    @set_aside.add(owner)
+    @violations.skip()
+    return :unfinished
+  }
+
+  if @separate(unequal, edit budget) { :unfinished } else { :impossible }
+}
+
+// Decides which side is the greater. Returns false if that shows that there's no solution.
+fn Decisions.separate(edit self, unequal: Unequal, edit budget: Budget) -> Bool {
+  Unequal { left, right, offset } = unequal
+  var first = Gap { lower: right, upper: left, least: offset + 1 }
+  var second = Gap { lower: left, upper: right, least: 1 - offset }
+  if @headroom(right) >= @headroom(left) { swap(edit first, edit second) }
+
+  owner = @problem.owner(unequal)
+  drag_before = @drag.used(owner)
+  @stack.push(Decision { gap: first, untried: second, trail_size: @trail.size, owner, drag_before })
+
+  while @apply_last_decision(edit budget) is some(blame) {
+    if not @backjump(blame, edit budget) { return false }
+  }
+
+  true
+}
+
+fn Decisions.headroom(self, variable: Size) -> i128 {
+  @ceilings[variable].value - @values[variable]
+}
+
+// Returns the decisions to blame if the gap can't be kept.
+fn Decisions.apply_last_decision(edit self, edit budget: Budget) -> Blame? {
+  budget.spend(:decide, 1)
+  last = @stack.size - 1
+  edge = Edge { gap: @stack[last].gap, decision: last }
+  @add_edge(edge)
+  (edges_before, gaps_before) = (@edges_followed, @gaps_followed)
+  if @lower_ceilings(edge, edit budget) is some(stuck) {
+    return @blame_for(stuck, last, edit budget)
+  }
+
+  // The ceilings are a solution, and the lesser of two solutions is one too. So this keeps the
+  // older gaps, and nothing that's raised afterwards can pass its ceiling.
+  for (variable, _) in @trail[@stack[last].trail_size..] {
+    if @values[variable] > @ceilings[variable].value {
+      @values[variable] = @ceilings[variable].value
+      @violations.recheck(variable)
+    }
+  }
+
+  @raise_values(edge, edit budget)
+  @drag.charge(@stack[last].owner, @gaps_followed - gaps_before, @edges_followed - edges_before)
+  none
+}
+
+// Returns a variable that's left with no value, or whose ceiling would fall for ever.
+fn Decisions.lower_ceilings(edit self, added: Edge, edit budget: Budget) -> Size? {
+  @pending.push_back(added)
+  while @pending.pop_front() is some(edge) {
+    @count_edge(edge, edit budget)
+    Gap { lower, upper, least } = edge.gap
+    limit = @ceilings[upper].value - least
+    if @ceilings[lower].value <= limit { continue }
+
+    budget.spend(:move_value, 1)
+    @trail.push((lower, replace(edit @ceilings[lower], Ceiling { value: limit, cause: edge })))
+    if lower == added.gap.upper or limit < @problem.ranges[lower].low {
+      @pending.clear()
+      return lower
+    }
+
+    for next in @edges_by_upper.of[lower] { @pending.push_back(next) }
+  }
+
+  none
+}
+
+fn Decisions.raise_values(edit self, added: Edge, edit budget: Budget) {
+  @pending.push_back(added)
+  while @pending.pop_front() is some(edge) {
+    @count_edge(edge, edit budget)
+    Gap { lower, upper, least } = edge.gap
+    needed = @values[lower] + least
+    if @values[upper] >= needed { continue }
+
+    budget.spend(:move_value, 1)
+    @values[upper] = needed
+    @violations.recheck(upper)
+    for next in @edges_by_lower.of[upper] { @pending.push_back(next) }
+  }
+}
+
+fn Decisions.count_edge(edit self, edge: Edge, edit budget: Budget) {
+  budget.spend(:follow_edge, 1)
+  @edges_followed += 1
+  if edge.decision is none { @gaps_followed += 1 }
+}
+
+// Follows the edges that lowered a ceiling. They either end, or loop through the last decision.
+fn Decisions.blame_for(self, stuck: Size, last: Size, edit budget: Budget) -> Blame {
+  var blame = Set<Size>(), variable = stuck
+  while @ceilings[variable].cause is some(edge) {
+    budget.spend(:trace_blame, 1)
+    if edge.decision == last and blame.has(last) { break }
+    if edge.decision is some(decision) { blame.add(decision) }
+    variable = edge.gap.upper
+  }
+
+  blame
+}
+
+// Takes decisions back until it finds one that's to blame and has a way left to try, and turns that
+// one round. Returns false if there's none.
+fn Decisions.backjump(edit self, take blame: Blame, edit budget: Budget) -> Bool {
+  @has_gone_back = true
+  while @stack.pop() is some(decision) {
+    @undo(decision)
+    if not blame.swap_remove(@stack.size) { continue }
+    if decision.untried is some(gap) {
+      @stack.push(Decision { ..decision, gap, untried: none, blame })
+      return true
+    }
+
+    budget.spend(:trace_blame, decision.blame.size)
+    blame.add_all(decision.blame)
+  }
+
+  false
+}
+
+// The values stay as they are, since they still keep the gaps that remain.
+fn Decisions.undo(edit self, decision: Decision) {
+  @edges_by_lower.remove(decision.gap.lower, @stack.size)
+  @edges_by_upper.remove(decision.gap.upper, @stack.size)
+  for (variable, ceiling) in reverse @trail[decision.trail_size..] { @ceilings[variable] = ceiling }
+  @trail.truncate(decision.trail_size)
+  @drag.set_used(decision.owner, decision.drag_before)
+}

@@ -42,18 +42,18 @@ pub fn lowest_values(ranges: [Range], gaps: [Gap], edit budget: Budget) -> List<
 
   // Variables that can raise each other are settled together, after all others that can raise them.
   // A constant is never raised, so it joins no others.
-  groups = edges
+  components = edges
     .filter_edges((_, edge) => not ranges[edge.target].is_single())
     .strongly_connected_components()
   nodes = List.filled_by(ranges.size, i => {
     Range { low, high } = ranges[i]
     (first, end) = (edges.first_edge(i), edges.first_edge(i + 1))
-    Node { value: low, high, group: groups.labels[i], first, next: first, end }
+    Node { value: low, high, component: components.labels[i], first, next: first, end }
   })
 
   var rise = Rise { gaps: sorted, nodes }
-  for group in reverse 0..groups.count {
-    for member in reverse groups.members(group) { rise.queue(member) }
+  for component in reverse 0..components.count {
+    for member in reverse components.members(component) { rise.queue(member) }
     if not rise.settle(edit budget) { return none }
   }
 
@@ -78,7 +78,7 @@ type Rise {
 type Node {
   value: i128,
   high: i128,
-  group: u32,
+  component: u32,
   first: Size,
   next: Size,
   end: Size,
@@ -125,7 +125,7 @@ fn Rise.keep(edit self, gap: Gap, edit budget: Budget) -> Bool {
   if @nodes[lower].is_outdated { return false }  // It raised itself, and would for ever.
 
   @nodes[upper] = Node { ..@nodes[upper], value: needed, raised_by: lower, is_outdated: false }
-  if @nodes[upper].group == @nodes[lower].group { @queue(upper) }
+  if @nodes[upper].component == @nodes[lower].component { @queue(upper) }
   true
 }
 

@@ -4,7 +4,7 @@ import ./description { Description }
 import ./image { Image }
 import ./meaning { Route, address_at, facts_hold, is_forced, is_object, size_at }
 import ./spans { Fault, Span }
-import ./ties { Holder, Links, Shifts }
+import ./ties { Holder, Shifts, Ties }
 
 pub data Object { offset: Size, size: Size, route: ProofOnly<Route> }
 
@@ -14,13 +14,13 @@ pub type Census {
   pub readonly description: read Description,
   pub readonly image: read Image,
   pub readonly objects: List<Object>,
-  links: Links,
+  ties: Ties,
   targets: Map<(Holder, Size), Size> = Map(),  // each target's number, by its holder and its size
 }
-  claim @description.objects.size <= @objects.size, @objects.size == @links.holders.size
+  claim @description.objects.size <= @objects.size, @objects.size == @ties.holders.size
   claim every i in 0..@description.objects.size { @objects[i].route == :named(i) }
   claim every object in @objects { is_accurate(@description, @image, object) }
-  claim every i, holder in @links.holders {
+  claim every i, holder in @ties.holders {
     if holder is some(pointer) {
       @objects[i].route is :after(source, :follow)
         and ends_in(@description, @image, @objects, pointer.object, source)
@@ -28,9 +28,9 @@ pub type Census {
     }
   }
   claim every key, i in @targets {
-    i < @objects.size and @links.holders[i] == key.0 and @objects[i].size == key.1
+    i < @objects.size and @ties.holders[i] == key.0 and @objects[i].size == key.1
   }
-  claim every pair in @links.equated {
+  claim every pair in @ties.equated {
     @objects.get(pair.0) is some(one)
       and @objects.get(pair.1) is some(other)
       and is_forced(@description, one.route, other.route, other.offset - one.offset)
@@ -69,7 +69,7 @@ pub fn Census.new(description: Description, image: Image) -> Census {
   claim result.objects.size == description.objects.size
 
   objects = List.filled_by(description.objects.size, i => named_object(description, image, i))
-  Census { description, image, objects, links: Links { holders: List.filled(objects.size, none) } }
+  Census { description, image, objects, ties: Ties { holders: List.filled(objects.size, none) } }
 }
 
 fn named_object(description: Description, image: Image, object: Size) -> Object {
@@ -90,7 +90,7 @@ pub fn Census.add_target(edit self, holder: Holder, take target: Object) -> Size
   if number < @objects.size { return number }
 
   @objects.push(target)
-  @links.holders.push(holder)
+  @ties.holders.push(holder)
   number
 }
 
@@ -102,7 +102,7 @@ pub fn Census.equate(edit self, one: Size, other: Size, routes: ProofOnly<(Route
   proved require address_at(@description, @image, routes.0)
     == address_at(@description, @image, routes.1)
 
-  @links.equated.push((one, other))
+  @ties.equated.push((one, other))
 }
 
 pub fn Census.first_fault(self) -> Fault? {
@@ -116,14 +116,18 @@ pub fn Census.first_fault(self) -> Fault? {
       and meaning.wastes_no_bytes(@description, @image)
   }
 
-  groups = ties.groups(@links)
+  clusters = ties.clusters(@ties)
   all = List.filled_by(@objects.size, i => {
-    Span { start: @objects[i].offset, end: @objects[i].offset + @objects[i].size, group: groups[i] }
+    Span {
+      start: @objects[i].offset,
+      end: @objects[i].offset + @objects[i].size,
+      cluster: clusters[i],
+    }
   })
 
   prove every i in 0..@objects.size {
     every j in 0..@objects.size {
-      if groups[i] == groups[j] {
+      if clusters[i] == clusters[j] {
         is_forced(
           @description,
           @objects[i].route,
@@ -155,12 +159,12 @@ proof fn tied_objects_are_forced(census: Census, i: Int, j: Int) {
 
   spec one = census.objects[i]
   spec other = census.objects[j]
-  claim if ties.are_tied(census.links, i, j) {
+  claim if ties.are_tied(census.ties, i, j) {
     is_forced(census.description, one.route, other.route, other.offset - one.offset)
   }
 
-  // Any image that meets the facts moves the objects only as the links allow.
+  // Any image that meets the facts moves the objects only as the ties allow.
   prove every rival: Image {
-    if facts_hold(census.description, rival) { ties.obeys(census.links, shifts_in(census, rival)) }
+    if facts_hold(census.description, rival) { ties.obeys(census.ties, shifts_in(census, rival)) }
   }
 }

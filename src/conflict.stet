@@ -1,4 +1,4 @@
-// Finds out which facts conflict, and says why.
+// Finds out which facts conflict, and says why. It makes many attempts to solve just some of them.
 import ./budget { Budget, Undecided, usual_limit }
 import ./description { Description }
 import ./layouts { Layouts }
@@ -15,7 +15,7 @@ const allowance_per_fact = 25_000
 // Call this only if the description's facts conflict. `limit` is for one search, or none if the
 // work isn't limited.
 pub fn isolate(description: Description, limit: Int? = usual_limit) -> Conflict uses nothing {
-  // The extra quarter leaves some for the other trials, even if searches give up.
+  // The extra quarter leaves some for the other attempts, even if searches give up.
   total_limit = limit.map(one => max(one + one / 4, allowance_per_fact * description.facts.size))
   isolate_within(description, Budget.new(limit, total_limit))
 }
@@ -28,7 +28,7 @@ fn isolate_within(description: Description, take budget: Budget) -> Conflict {
     count_before = facts.size
     facts = isolation.needed_among([], facts).sorted()
 
-    // What made a trial too hard may have been left out since, so it's worth another pass.
+    // What made an attempt too hard may have been left out since, so it's worth another pass.
     if isolation.is_sure or facts.size == count_before { break }
   }
 
@@ -49,7 +49,7 @@ fn clash_in(description: Description, facts: [Size]) -> Clash {
 type Isolation {
   description: read Description,
   budget: Budget,
-  is_sure: Bool = true,  // until a trial is undecided, or has to be skipped
+  is_sure: Bool = true,  // until an attempt is undecided, or has to be skipped
 }
 
 // Facts are only left out on this function's word, so those that remain always conflict.
@@ -70,7 +70,7 @@ fn Isolation.must_stop(edit self) -> Bool {
 }
 
 // `kept` isn't known to conflict by itself, but does with all of `candidates`. Returns just those
-// candidates that it takes. Halving them (QuickXplain) takes few trials if few are needed.
+// candidates that it takes. Halving them (QuickXplain) takes few attempts if few are needed.
 fn Isolation.needed_among(edit self, kept: [Size], candidates: [Size]) -> List<Size> {
   if candidates.size <= 1 or @must_stop() { return candidates }
 

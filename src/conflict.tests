@@ -194,7 +194,7 @@ test "a conflict shows just those of a line's facts that it needs, in order, wit
       """
 }
 
-test "leaving facts out stops at its limit, even in the middle of a trial" {
+test "leaving facts out stops at its limit, even in the middle of an attempt" {
   description = describe("""
     const N = 2000
     struct Block \{ start: u32, end: u32 }

@@ -19,7 +19,7 @@ type Decision {
   untried: Gap?,         // the other way round, until this way has failed
   blame: Blame = Set(),  // why the first way failed, once it has
   trail_size: Size,
-  owner: Size,  // a variable in the piece that it's about
+  owner: Size,  // a variable in the group that it's about
   drag_before: Int,
 }
 
@@ -40,7 +40,7 @@ pub type Decisions {
   edges_followed: Int = 0,
   gaps_followed: Int = 0,   // those edges that no decision added
   pub readonly drag: Drag,  // of the decisions that stand
-  // variables in dragged pieces, whose values are no solution
+  // variables in dragged groups, whose values are no solution
   pub readonly set_aside: Set<Size> = Set(),
 }
 

@@ -1,11 +1,11 @@
 // Notices when a search drags a table along. A decision in one row can move all the others, so a
 // decision for each row takes time and memory by the square of the table's length.
 //
-// Each piece of a problem has an allowance in step with its size, and they share some to spare.
+// Each group of a problem has an allowance in step with its size, and they share some to spare.
 import ./problem { Problem }
 
 pub type Drag {
-  piece_of: List<Size>,  // for each variable, a position in `accounts`
+  group_of: List<Size>,  // for each variable, a position in `accounts`
   accounts: List<Account>,
   pub readonly spare: Int?,  // or none if there's no end to it
 }
@@ -28,31 +28,31 @@ fn Account.overdraft(self) -> Int {
 pub fn usual_spare(problem: Problem) -> Int { gap_cost * (1_000_000 + 8 * problem.size()) }
 
 pub fn Drag.new(problem: Problem, spare: Int?) -> Drag {
-  piece_of = problem.piece_numbers()
-  var accounts = List.filled(piece_of.size, Account {})
-  for piece in piece_of { accounts[piece].variable_count += 1 }
-  for gap in problem.gaps { accounts[piece_of[gap.lower]].gap_count += 1 }
+  group_of = problem.group_numbers()
+  var accounts = List.filled(group_of.size, Account {})
+  for group in group_of { accounts[group].variable_count += 1 }
+  for gap in problem.gaps { accounts[group_of[gap.lower]].gap_count += 1 }
   for unequal in problem.unequals {
-    accounts[piece_of[problem.owner(unequal)]].unequal_count += 1
+    accounts[group_of[problem.owner(unequal)]].unequal_count += 1
   }
 
-  Drag { piece_of, accounts, spare }
+  Drag { group_of, accounts, spare }
 }
 
-pub fn Drag.used(self, variable: Size) -> Int { @accounts[@piece_of[variable]].used }
+pub fn Drag.used(self, variable: Size) -> Int { @accounts[@group_of[variable]].used }
 
 pub fn Drag.set_used(edit self, variable: Size, used: Int) {
-  edit account = @accounts[@piece_of[variable]]
+  edit account = @accounts[@group_of[variable]]
   before = account.overdraft()
   account.used = used
   if edit @spare is some(left) { left -= account.overdraft() - before }
 }
 
 pub fn Drag.charge(edit self, variable: Size, gap_count: Int, other_count: Int) {
-  account = @accounts[@piece_of[variable]]
+  account = @accounts[@group_of[variable]]
   @set_used(variable, account.used + gap_count * gap_cost + other_count * account.other_cost())
 }
 
 pub fn Drag.is_too_great(self, variable: Size) -> Bool {
-  @spare is some(left) and left < 0 and @accounts[@piece_of[variable]].overdraft() > 0
+  @spare is some(left) and left < 0 and @accounts[@group_of[variable]].overdraft() > 0
 }

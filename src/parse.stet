@@ -4,7 +4,7 @@ import ./expressions { parse_expression }
 import ./layouts { Layouts, RecordKind, TypeId }
 import ./parse_facts { Chain, parse_chain }
 import ./quotas { Quota }
-import ./ranges { Range, for_each_combination, parse_ranges, with_values }
+import ./for_ranges { ForRange, for_each_combination, parse_ranges, with_values }
 import ./resolve { Resolver }
 import ./scope { Scope }
 import ./tokens { Mistake, Tokens, expected_line_end }
@@ -81,7 +81,7 @@ fn Pass.add_facts(edit self, edit input: Tokens, file: Str) {
   })
 }
 
-fn Pass.count(edit self, ranges: [Range], chain: Chain) {
+fn Pass.count(edit self, ranges: [ForRange], chain: Chain) {
   repeats = chain.repeats()
   if ranges.is_empty() and repeats.is_empty() { return }
 

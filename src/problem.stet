@@ -47,36 +47,37 @@ pub fn starting_values(ranges: [Range], gaps: [Gap], edit budget: Budget) -> Lis
     else panic("the ranges were narrowed by these gaps")
 }
 
-// A problem that can be solved by itself. `variables` has each one's number in the whole problem.
-pub type Piece {
+// Variables that are compared with each other, directly or through others, and so have to be solved
+// together. `variables` has each one's number in the whole problem.
+pub type Group {
   pub readonly problem: Problem = Problem { ranges: [] },
   pub readonly variables: Map<Size, Size> = Map(),
 }
 
 // Splits a problem where nothing joins it but constants, which are variables with just one value.
-pub fn Problem.pieces(self) -> List<Piece> {
-  piece_of = @piece_numbers()
-  var pieces = Map<Size, Piece>()
+pub fn Problem.groups(self) -> List<Group> {
+  group_of = @group_numbers()
+  var groups = Map<Size, Group>()
   for Gap { lower, upper, least } in @gaps {
     // The ranges already say all that a gap with a constant does.
     if not @can_both_vary(lower, upper) { continue }
-    edit piece = pieces.get_or_insert(piece_of[lower], Piece {})
-    gap = Gap { lower: piece.admit(@ranges, lower), upper: piece.admit(@ranges, upper), least }
-    piece.problem.gaps.push(gap)
+    edit group = groups.get_or_insert(group_of[lower], Group {})
+    gap = Gap { lower: group.admit(@ranges, lower), upper: group.admit(@ranges, upper), least }
+    group.problem.gaps.push(gap)
   }
 
   for unequal in @unequals {
-    edit piece = pieces.get_or_insert(piece_of[@owner(unequal)], Piece {})
-    left = piece.admit(@ranges, unequal.left)
-    right = piece.admit(@ranges, unequal.right)
-    piece.problem.unequals.push(Unequal { ..unequal, left, right })
+    edit group = groups.get_or_insert(group_of[@owner(unequal)], Group {})
+    left = group.admit(@ranges, unequal.left)
+    right = group.admit(@ranges, unequal.right)
+    group.problem.unequals.push(Unequal { ..unequal, left, right })
   }
 
-  pieces.values()
+  groups.values()
 }
 
-// Returns a number for each variable, which is the same for those in one piece.
-pub fn Problem.piece_numbers(self) -> List<Size> {
+// Returns a number for each variable, which is the same for those in one group.
+pub fn Problem.group_numbers(self) -> List<Size> {
   var joined = UnionFind.new()
   for Gap { lower, upper, .. } in @gaps {
     if @can_both_vary(lower, upper) { _ = joined.union(lower, upper) }
@@ -89,7 +90,7 @@ pub fn Problem.piece_numbers(self) -> List<Size> {
   joined.labels(@ranges.size)
 }
 
-// Returns the variable whose piece an Unequal is in.
+// Returns the variable whose group an Unequal is in.
 pub fn Problem.owner(self, unequal: Unequal) -> Size {
   if @ranges[unequal.left].is_single() { unequal.right } else { unequal.left }
 }
@@ -98,8 +99,8 @@ pub fn Problem.can_both_vary(self, one: Size, other: Size) -> Bool {
   not @ranges[one].is_single() and not @ranges[other].is_single()
 }
 
-// Returns a variable's number in this piece, and adds it if it's new.
-fn Piece.admit(edit self, ranges: [Range], variable: Size) -> Size {
+// Returns a variable's number in this group, and adds it if it's new.
+fn Group.admit(edit self, ranges: [Range], variable: Size) -> Size {
   if @variables.get(variable) is some(known) { return known }
   @variables[variable] = @problem.ranges.size
   @problem.ranges.push(ranges[variable])

@@ -6,10 +6,10 @@ import ./decisions { Decisions }
 import ./problem { Outcome, Problem }
 import ./trials { Trials }
 
-// Size alone mustn't make it give up. So each piece has the whole limit, which doesn't run while
+// Size alone mustn't make it give up. So each group has the whole limit, which doesn't run while
 // either search is getting on with no dead end, and leaves out the work that its size accounts for.
 //
-// Returns none if the piece is dragged, and takes what it has used from `spare`.
+// Returns none if the group is dragged, and takes what it has used from `spare`.
 pub fn race(problem: Problem, edit spare: Int?, edit budget: Budget) -> Outcome? {
   var decisions = Decisions.new(problem, spare, edit budget)
   var trials = Trials.new(problem), spent_before = budget.spent

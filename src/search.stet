@@ -1,7 +1,7 @@
 // Chooses values that keep every gap and avoid every forbidden equality.
 //
 // It starts with the search in decisions.stet. Once that has met a dead end, it's raced against the
-// one in trials.stet. A piece of the problem that's dragged along (drag.stet) is set aside, and
+// one in trials.stet. A group of the problem that's dragged along (drag.stet) is set aside, and
 // given to shortcuts.stet.
 import ./budget { Budget, Undecided }
 import ./decisions { Decisions }
@@ -21,17 +21,17 @@ pub fn choose_values(problem: Problem, wanted: Wanted, edit budget: Budget) -> L
   }
 
   spare = if wanted is :usual_values { drag.usual_spare(problem) } else { 0 }
-  match solve_by_pieces(problem, spare, :tighten, edit budget) {
+  match solve_by_groups(problem, spare, :tighten, edit budget) {
     :solved(values) => values
     :impossible => none
     :unfinished => fail Undecided {}
   }
 }
 
-// What to try next, if a piece is dragged.
+// What to try next, if a group is dragged.
 type Shortcut = tighten | guess
 
-fn solve_by_pieces(
+fn solve_by_groups(
   problem: Problem,
   take spare: Int?,
   shortcut: Shortcut,
@@ -53,16 +53,16 @@ fn solve_by_pieces(
   }
 
   var is_undecided = false
-  for piece in problem.pieces() {
-    budget.spend(:make_rule, piece.problem.size())
-    is_set_aside = piece.variables.any((variable, _) => set_aside.has(variable))
+  for group in problem.groups() {
+    budget.spend(:make_rule, group.problem.size())
+    is_set_aside = group.variables.any((variable, _) => set_aside.has(variable))
     if not is_set_aside and not has_gone_back { continue }
 
-    raced = if is_set_aside { none } else { race(piece.problem, edit spare, edit budget) }
-    match raced else take_shortcut(piece.problem, shortcut, edit budget) {
-      :solved(found) => for variable, number in piece.variables { values[variable] = found[number] }
+    raced = if is_set_aside { none } else { race(group.problem, edit spare, edit budget) }
+    match raced else take_shortcut(group.problem, shortcut, edit budget) {
+      :solved(found) => for variable, number in group.variables { values[variable] = found[number] }
       :impossible => return :impossible
-      :unfinished => is_undecided = true  // A later piece may still be impossible.
+      :unfinished => is_undecided = true  // A later group may still be impossible.
     }
   }
 
@@ -73,11 +73,11 @@ fn take_shortcut(problem: Problem, shortcut: Shortcut, edit budget: Budget) -> O
   match shortcut {
     :tighten => {
       tightened = shortcuts.tighten(problem, edit budget) else return :impossible
-      solve_by_pieces(tightened, 0, :guess, edit budget)
+      solve_by_groups(tightened, 0, :guess, edit budget)
     }
     :guess => {
       values = shortcuts.guess(problem, edit budget)
-        else return solve_by_pieces(problem, none, :guess, edit budget)
+        else return solve_by_groups(problem, none, :guess, edit budget)
       :solved(values)
     }
   }

@@ -195,7 +195,7 @@ test "setting a table aside changes neither whether it's solved, nor the values 
     expect is_allowed(values, whole.gaps, whole.unequals)
     for i, range in whole.ranges { expect range.low <= values[i] <= range.high }
 
-    // A dead end anywhere hands every piece to the race.
+    // A dead end anywhere hands every group to the race.
     var patient = Decisions.new(whole, none, edit budget)
     while patient.step(edit budget) is :unfinished {}
     if not patient.has_gone_back { expect values[80..] == expected[80..] }

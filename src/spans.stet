@@ -1,16 +1,16 @@
 // Checks how the bytes of an image are shared out among its objects.
 
-// An object's bytes. Only objects in the same group may share any.
-pub data Span { start: Size, end: Size, group: Size } where start < end
+// An object's bytes. Only objects in the same cluster may share any.
+pub data Span { start: Size, end: Size, cluster: Size } where start < end
 
 pub type Fault =
-  | overlap      // two spans share bytes, but aren't in one group with one inside the other
+  | overlap      // two spans share bytes, but aren't in one cluster with one inside the other
   | unused_byte  // a byte is in no span
 
 pub spec fn may_coexist(one: Span, other: Span) -> Bool {
   one.end <= other.start
     or other.end <= one.start
-    or (one.group == other.group and (encloses(one, other) or encloses(other, one)))
+    or (one.cluster == other.cluster and (encloses(one, other) or encloses(other, one)))
 }
 
 spec fn encloses(outer: Span, inner: Span) -> Bool {
@@ -37,7 +37,7 @@ pub fn first_fault(spans: [Span], byte_count: Size) -> Fault? {
   for done, span in sorted {
     invariant every j in 0..open.size {
       every i in 0..=j {
-        encloses(open[i], open[j]) and open[i].group == open[j].group
+        encloses(open[i], open[j]) and open[i].cluster == open[j].cluster
       }
     }
 
@@ -54,7 +54,7 @@ pub fn first_fault(spans: [Span], byte_count: Size) -> Fault? {
 
     close_before(edit open, span.start)
     if open.last() is some(outer) {
-      if span.group != outer.group or span.end > outer.end { return :overlap }
+      if span.cluster != outer.cluster or span.end > outer.end { return :overlap }
     } else {
       if span.start > covered { return :unused_byte }
       covered = span.end

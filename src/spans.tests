@@ -1,11 +1,11 @@
 type Small = Int where 0 <= it < 4
-type Group = Int where 0 <= it < 2
+type Cluster = Int where 0 <= it < 2
 
 test "a fault is found just when comparing every pair and every byte finds one" (
-  drawn: [(Small, Small, Group)],
+  drawn: [(Small, Small, Cluster)],
 ) {
   spans = drawn.first_items(5)
-    .map(((start, extra, group)) => { Span { start, end: start + 1 + extra, group } })
+    .map(((start, extra, cluster)) => { Span { start, end: start + 1 + extra, cluster } })
 
   bytes_of = spans.map(span => Set.of(List.filled_by(span.end - span.start, i => span.start + i)))
   var has_overlap = false, used = Set<Int>()
@@ -13,7 +13,7 @@ test "a fault is found just when comparing every pair and every byte finds one" 
     used.add_all(one)
     for j, other in bytes_of {
       is_nested = one.has_all(other) or other.has_all(one)
-      if one.has_any(other) and not (is_nested and spans[i].group == spans[j].group) {
+      if one.has_any(other) and not (is_nested and spans[i].cluster == spans[j].cluster) {
         has_overlap = true
       }
     }
@@ -30,7 +30,7 @@ test "a fault is found just when comparing every pair and every byte finds one" 
 }
 
 test "two spans can't straddle each other, even inside a third" {
-  whole = Span { start: 0, end: 4, group: 0 }
+  whole = Span { start: 0, end: 4, cluster: 0 }
   expect first_fault([Span { ..whole, start: 2 }, whole, Span { ..whole, end: 2 }], 4) is none
   expect first_fault([Span { ..whole, start: 1 }, whole, Span { ..whole, end: 2 }], 4) == :overlap
 }

@@ -8,7 +8,7 @@
 pub data Holder { object: Size, offset: Size }
 
 // Objects are numbered in the order in which they were reached, and may be reached many times.
-pub data Links {
+pub data Ties {
   holders: List<Holder?> = [],       // for each object, or none if it has a name
   equated: List<(Size, Size)> = [],  // pairs of objects
 }
@@ -16,12 +16,12 @@ pub data Links {
 // How far each object is from where it is in the image, in some other memory.
 pub spec data Shifts { of: List<Int> }
 
-pub spec fn obeys(links: Links, shifts: Shifts) -> Bool {
-  (every pair in links.equated { shifts.of.get(pair.0) == shifts.of.get(pair.1) })
-    and every i in 0..links.holders.size {
-      every j in 0..links.holders.size {
-        if links.holders[i] is some(one)
-            and links.holders[j] is some(other)
+pub spec fn obeys(ties: Ties, shifts: Shifts) -> Bool {
+  (every pair in ties.equated { shifts.of.get(pair.0) == shifts.of.get(pair.1) })
+    and every i in 0..ties.holders.size {
+      every j in 0..ties.holders.size {
+        if ties.holders[i] is some(one)
+            and ties.holders[j] is some(other)
             and one.offset == other.offset
             and shifts.of.get(one.object) == shifts.of.get(other.object) {
           shifts.of.get(i) == shifts.of.get(j)
@@ -30,28 +30,28 @@ pub spec fn obeys(links: Links, shifts: Shifts) -> Bool {
     }
 }
 
-pub spec fn are_tied(links: Links, one: Int, other: Int) -> Bool {
+pub spec fn are_tied(ties: Ties, one: Int, other: Int) -> Bool {
   every shifts: Shifts {
-    if obeys(links, shifts) { shifts.of.get(one) == shifts.of.get(other) }
+    if obeys(ties, shifts) { shifts.of.get(one) == shifts.of.get(other) }
   }
 }
 
 // Returns a number for each object, which is the same for those that are tied.
-pub fn groups(links: Links) -> List<Size> {
-  claim result.size == links.holders.size
-  claim every object, group in result { are_tied(links, object, group) }
+pub fn clusters(ties: Ties) -> List<Size> {
+  claim result.size == ties.holders.size
+  claim every object, cluster in result { are_tied(ties, object, cluster) }
 
-  count = links.holders.size
+  count = ties.holders.size
   var forest = Forest {
-    links,
+    ties,
     parents: List.filled_by(count, i => Size(i)),
     sizes: List.filled(count, 1),
     targets: List.filled(count, Map()),
-    pending: links.equated,
+    pending: ties.equated,
   }
 
   forest.settle()
-  for object, holder in links.holders {
+  for object, holder in ties.holders {
     if holder is some(pointer) {
       forest.add_target(forest.root(pointer.object), pointer.offset, object)
       forest.settle()
@@ -61,30 +61,30 @@ pub fn groups(links: Links) -> List<Size> {
   List.filled_by(count, object => forest.root(object))
 }
 
-// Each group is a tree.
+// Each cluster is a tree.
 type Forest {
-  links: read Links,
+  ties: read Ties,
   parents: List<Size>,  // A root is its own parent.
   sizes: List<Size>,    // of each root's tree
-  // for each root, where its group's pointers lead, by their offsets
+  // for each root, where its cluster's pointers lead, by their offsets
   targets: List<Map<Size, Size>>,
   pending: List<(Size, Size)>,  // objects that are tied, but may not be in one tree yet
 }
-  claim every object, parent in @parents { are_tied(@links, object, parent) }
-  claim every pair in @pending { are_tied(@links, pair.0, pair.1) }
+  claim every object, parent in @parents { are_tied(@ties, object, parent) }
+  claim every pair in @pending { are_tied(@ties, pair.0, pair.1) }
   claim every root, held in @targets {
-    every offset, target in held { leads_to(@links, root, offset, target) }
+    every offset, target in held { leads_to(@ties, root, offset, target) }
   }
 
 // Whether `target` was reached through the pointer at `offset`, in an object that's tied to `root`.
-spec fn leads_to(links: Links, root: Int, offset: Int, target: Int) -> Bool {
-  links.holders.get(target) is some(some(holder))
+spec fn leads_to(ties: Ties, root: Int, offset: Int, target: Int) -> Bool {
+  ties.holders.get(target) is some(some(holder))
     and holder.offset == offset
-    and are_tied(links, holder.object, root)
+    and are_tied(ties, holder.object, root)
 }
 
 fn Forest.root(self, object: Size) -> Size {
-  claim are_tied(@links, object, result)
+  claim are_tied(@ties, object, result)
 
   var current = object
   while @parents[current] != current { current = @parents[current] }
@@ -93,7 +93,7 @@ fn Forest.root(self, object: Size) -> Size {
 }
 
 fn Forest.add_target(edit self, root: Size, offset: Size, target: Size) {
-  proved require leads_to(@links, root, offset, target)
+  proved require leads_to(@ties, root, offset, target)
 
   known = @targets[root].get_or_insert(offset, target)
   if known != target { @pending.push((known, target)) }
@@ -104,7 +104,7 @@ fn Forest.settle(edit self) {
 }
 
 fn Forest.join(edit self, one: Size, other: Size) {
-  proved require are_tied(@links, one, other)
+  proved require are_tied(@ties, one, other)
 
   var kept = @root(one), lost = @root(other)
   if kept == lost { return }

@@ -6,11 +6,11 @@ import ./scope { Scope }
 import ./tokens { Mistake, Tokens }
 
 // Both ends are included, and can use the variables of earlier ranges.
-pub data Range { variable: Text, low: Expression, high: Expression }
+pub data ForRange { variable: Text, low: Expression, high: Expression }
 
 // Reads what's between `for` and the fact, and adds the variables to the scope.
-pub fn parse_ranges(edit input: Tokens, edit scope: Scope) -> List<Range> {
-  var ranges = List<Range>()
+pub fn parse_ranges(edit input: Tokens, edit scope: Scope) -> List<ForRange> {
+  var ranges = List<ForRange>()
   loop {
     variable = scope.new_name(edit input, "a name for the variable")
     if not input.eat_keyword("in") { fail input.error("expected `in`") }
@@ -19,7 +19,7 @@ pub fn parse_ranges(edit input: Tokens, edit scope: Scope) -> List<Range> {
     high = parse_expression(edit input, scope)
 
     scope.variables[variable] = ranges.size
-    ranges.push(Range { variable, low, high })
+    ranges.push(ForRange { variable, low, high })
     if input.eat(":") { return ranges }
     if not input.eat(",") { fail input.error("expected `,` or `:`") }
   }
@@ -27,8 +27,11 @@ pub fn parse_ranges(edit input: Tokens, edit scope: Scope) -> List<Range> {
 
 // Calls `action` with each combination of values, in order. A mistake gains the values that the
 // variables had.
-pub fn for_each_combination(ranges: [Range], edit quota: Quota, action: fn([Value]) fails Mistake)
-    fails Mistake {
+pub fn for_each_combination(
+  ranges: [ForRange],
+  edit quota: Quota,
+  action: fn([Value]) fails Mistake,
+) fails Mistake {
   var values = List<Value>(), highs = List<Value>()
   {
     loop {
@@ -60,7 +63,7 @@ pub fn for_each_combination(ranges: [Range], edit quota: Quota, action: fn([Valu
 }
 
 // Adds any values to the end of a text, as in "a[i] != a[j] (i = 1, j = 3)".
-pub fn with_values(take text: Text, ranges: [Range], values: [Value]) -> Text {
+pub fn with_values(take text: Text, ranges: [ForRange], values: [Value]) -> Text {
   for i, value in values {
     text.add(if i == 0 { " (" } else { ", " })
     text.add("{ranges[i].variable} = {value}")

@@ -1,6 +1,6 @@
 #!/bin/sh
-# Whatever makes a conflict's trials slow has to be limited: merges, long paths, many objects, or a
-# search. Run this in an empty folder, with the built program's path in PROGRAM.
+# Whatever makes it slow to isolate a conflict has to be limited: merges, long paths, many objects,
+# or a search. Run this in an empty folder, with the built program's path in PROGRAM.
 set -eu
 . "$(dirname "$0")/../test/helpers.sh"
 

@@ -8,7 +8,7 @@ import ./bounds { Gap }
 import ./budget { Budget }
 import ./drag { Drag }
 import ./edges { Edge, Edges }
-import ./problem { Outcome, Problem, Unequal, starting_values }
+import ./problem { Problem, Progress, Unequal, starting_values }
 import ./violations { Violations }
 
 // Positions in Decisions.stack. The gaps of those decisions can't all be kept.
@@ -28,7 +28,7 @@ type Ceiling { value: i128, cause: Edge? = none }
 
 pub type Decisions {
   problem: read Problem,
-  pub readonly values: List<i128>,  // always keep every edge, and are never above their ceilings
+  values: List<i128>,  // always keep every edge, and are never above their ceilings
   ceilings: List<Ceiling>,
   edges_by_lower: Edges,
   edges_by_upper: Edges,
@@ -41,7 +41,6 @@ pub type Decisions {
   gaps_followed: Int = 0,   // those edges that no decision added
   pub readonly drag: Drag,  // of the decisions that stand
   // variables in dragged groups, whose values are no solution
-  pub readonly set_aside: Set<Size> = Set(),
 }
 
 pub fn Decisions.new(problem: Problem, spare: Int?, edit budget: Budget) -> Decisions {
@@ -70,16 +69,41 @@ fn Decisions.add_edge(edit self, edge: Edge) {
   @edges_by_upper.add(edge.gap.upper, edge)
 }
 
-pub fn Decisions.step(edit self, edit budget: Budget) -> Outcome {
-  unequal = @violations.next(@values, edit @drag, edit budget) else return :solved(@values)
-  owner = @problem.owner(unequal)
-  if @drag.is_too_great(owner) {
-    @set_aside.add(owner)
-    @violations.skip()
-    return :unfinished
+pub fn Decisions.step(edit self, edit budget: Budget) -> Progress {
+  unequal = @next_violation(edit budget) else return :solved(@values)
+  if @drag.is_too_great(@problem.owner(unequal)) { return :dragged }
+  if @separate(unequal, edit budget) { :running } else { :impossible }
+}
+
+// How far decisions come before their first dead end. `dragged` has a variable of each group that
+// was set aside on the way.
+pub type Opening =
+  | solved(List<i128>)
+  | impossible
+  | partly_solved(values: List<i128>, dragged: Set<Size>)  // The values suit only the other groups.
+  | dead_end(dragged: Set<Size>)
+
+// Each Unequal takes one decision at most, so this needs no limit.
+pub fn decide_until_dead_end(problem: Problem, spare: Int?, edit budget: Budget) -> Opening {
+  var decisions = Decisions.new(problem, spare, edit budget), dragged = Set<Size>()
+  while decisions.next_violation(edit budget) is some(unequal) {
+    owner = problem.owner(unequal)
+    if decisions.drag.is_too_great(owner) {
+      dragged.add(owner)
+      decisions.violations.skip()
+      continue
+    }
+
+    if not decisions.separate(unequal, edit budget) { return :impossible }
+    if decisions.has_gone_back { return :dead_end(dragged) }
   }
 
-  if @separate(unequal, edit budget) { :unfinished } else { :impossible }
+  values = take decisions.values
+  if dragged.is_empty() { :solved(values) } else { :partly_solved(values, dragged) }
+}
+
+fn Decisions.next_violation(edit self, edit budget: Budget) -> Unequal? {
+  @violations.next(@values, edit @drag, edit budget)
 }
 
 // Decides which side is the greater. Returns false if that shows that there's no solution.

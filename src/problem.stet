@@ -34,8 +34,15 @@ pub fn Problem.mirrored(self) -> Problem {
   }
 }
 
-// How far a search has come.
-pub type Outcome = solved(List<i128>) | impossible | unfinished
+// How a search has ended. One that gave up reached its limit, and there may still be a solution.
+pub type Outcome = solved(List<i128>) | impossible | gave_up
+
+// Where a search stands after a step. Only one that's running should take another.
+pub type Progress =
+  | running
+  | solved(List<i128>)
+  | impossible
+  | dragged  // It could go on, but would take too long (drag.stet).
 
 // Returns values that keep every gap, and are as near to zero as those let them be.
 pub fn starting_values(ranges: [Range], gaps: [Gap], edit budget: Budget) -> List<i128> {

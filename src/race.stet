@@ -6,26 +6,32 @@ import ./decisions { Decisions }
 import ./problem { Outcome, Problem }
 import ./trials { Trials }
 
+pub type Finish = ended(Outcome) | dragged
+
 // Size alone mustn't make it give up. So each group has the whole limit, which doesn't run while
 // either search is getting on with no dead end, and leaves out the work that its size accounts for.
 //
-// Returns none if the group is dragged, and takes what it has used from `spare`.
-pub fn race(problem: Problem, edit spare: Int?, edit budget: Budget) -> Outcome? {
+// It takes what it has used from `spare`.
+pub fn race(problem: Problem, edit spare: Int?, edit budget: Budget) -> Finish {
   var decisions = Decisions.new(problem, spare, edit budget)
   var trials = Trials.new(problem), spent_before = budget.spent
   allowance = allowance_for(problem)
   loop {
     is_decision_next = decisions.work() <= trials.work()
-    outcome = if is_decision_next { decisions.step(edit budget) } else { trials.step(edit budget) }
+    progress = if is_decision_next { decisions.step(edit budget) } else { trials.step(edit budget) }
     spare = decisions.drag.spare
-    if not decisions.set_aside.is_empty() { return none }
-    if outcome is not :unfinished { return outcome }
+    match take progress {
+      :solved(values) => return :ended(:solved(values))
+      :impossible => return :ended(:impossible)
+      :dragged => return :dragged
+      :running => {}
+    }
 
     if not decisions.has_gone_back or trials.is_advancing() {
       spent_before = budget.spent
     } else if not budget.allows_search(budget.spent - spent_before - allowance) {
       budget.give_up_search()
-      return :unfinished
+      return :ended(:gave_up)
     }
   }
 }

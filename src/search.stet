@@ -4,28 +4,24 @@
 // one in trials.stet. A group of the problem that's dragged along (drag.stet) is set aside, and
 // given to shortcuts.stet.
 import ./budget { Budget, Undecided }
-import ./decisions { Decisions }
+import ./decisions { decide_until_dead_end }
 import ./drag
 import ./problem { Outcome, Problem, starting_values }
-import ./race { race }
+import ./race { Finish, race }
 import ./shortcuts
 
 // A shortcut may choose other values than the search would have, so it's usually put off.
 pub type Wanted = usual_values | any_values
 
-// Returns none if there's no solution, and fails if it can't tell within the budget.
-pub fn choose_values(problem: Problem, wanted: Wanted, edit budget: Budget) -> List<i128>?
+// Fails only if the budget's total is used up. A search that reaches its own limit gives up.
+pub fn choose_values(problem: Problem, wanted: Wanted, edit budget: Budget) -> Outcome
     fails Undecided {
   if problem.unequals.is_empty() {
-    return starting_values(problem.ranges, problem.gaps, edit budget)
+    return :solved(starting_values(problem.ranges, problem.gaps, edit budget))
   }
 
   spare = if wanted is :usual_values { drag.usual_spare(problem) } else { 0 }
-  match solve_by_groups(problem, spare, :tighten, edit budget) {
-    :solved(values) => values
-    :impossible => none
-    :unfinished => fail Undecided {}
-  }
+  solve_by_groups(problem, spare, :tighten, edit budget)
 }
 
 // What to try next, if a group is dragged.
@@ -37,36 +33,40 @@ fn solve_by_groups(
   shortcut: Shortcut,
   edit budget: Budget,
 ) -> Outcome {
-  // Most problems have no dead end. Up to the first, each Unequal takes one decision at most.
-  var search = Decisions.new(problem, spare, edit budget)
-  while not search.has_gone_back {
-    outcome = search.step(edit budget)
-    if outcome is :solved(_) and not search.set_aside.is_empty() { break }
-    if outcome is not :unfinished { return outcome }
+  // Most problems have no dead end. After one, every group starts again, in a race of its own.
+  (start, dragged, needs_race) = match decide_until_dead_end(problem, spare, edit budget) {
+    :solved(values) => return :solved(values)
+    :impossible => return :impossible
+    :partly_solved(values, dragged) => (values, dragged, false)
+    :dead_end(dragged) =>
+      (starting_values(problem.ranges, problem.gaps, edit budget), dragged, true)
   }
 
-  (found_so_far, set_aside, has_gone_back) = (search.values, search.set_aside, search.has_gone_back)
-  var values = if has_gone_back {
-    starting_values(problem.ranges, problem.gaps, edit budget)
-  } else {
-    found_so_far
-  }
-
-  var is_undecided = false
+  var values = start, has_given_up = false
   for group in problem.groups() {
     budget.spend(:make_rule, group.problem.size())
-    is_set_aside = group.variables.any((variable, _) => set_aside.has(variable))
-    if not is_set_aside and not has_gone_back { continue }
+    is_dragged = group.variables.any((variable, _) => dragged.has(variable))
+    if not is_dragged and not needs_race { continue }
 
-    raced = if is_set_aside { none } else { race(group.problem, edit spare, edit budget) }
-    match raced else take_shortcut(group.problem, shortcut, edit budget) {
+    finish: Finish = if is_dragged {
+      :dragged
+    } else {
+      race(group.problem, edit spare, edit budget)
+    }
+
+    outcome = match take finish {
+      :ended(outcome) => outcome
+      :dragged => take_shortcut(group.problem, shortcut, edit budget)
+    }
+
+    match outcome {
       :solved(found) => for variable, number in group.variables { values[variable] = found[number] }
       :impossible => return :impossible
-      :unfinished => is_undecided = true  // A later group may still be impossible.
+      :gave_up => has_given_up = true  // A later group may still be impossible.
     }
   }
 
-  if is_undecided { :unfinished } else { :solved(values) }
+  if has_given_up { :gave_up } else { :solved(values) }
 }
 
 fn take_shortcut(problem: Problem, shortcut: Shortcut, edit budget: Budget) -> Outcome {

@@ -1,8 +1,16 @@
 import random
 import ./bounds { Gap, Range }
 import ./budget { usual_limit }
-import ./problem { Unequal }
+import ./decisions { Decisions }
+import ./problem { Progress, Unequal }
 import ./trials { Trials }
+
+// Returns none if there's no solution. None of these problems is hard enough to give up on.
+fn values_for(problem: Problem, wanted: Wanted, edit budget: Budget) -> List<i128>? {
+  outcome = choose_values(problem, wanted, edit budget)
+  expect outcome is not :gave_up
+  if outcome is :solved(values) { values } else { none }
+}
 
 fn solve(
   ranges: [Range],
@@ -12,7 +20,7 @@ fn solve(
 ) -> List<i128>? {
   var budget = Budget.new(limit)
   narrowed = try bounds.narrow(ranges, gaps, edit budget)
-  choose_values(Problem { ranges: narrowed, gaps, unequals }, :usual_values, edit budget)
+  values_for(Problem { ranges: narrowed, gaps, unequals }, :usual_values, edit budget)
 }
 
 // Looks only at the variables that have values so far.
@@ -48,7 +56,7 @@ fn solve_by(method: Method, ranges: [Range], gaps: [Gap], unequals: [Unequal]) -
   var budget = Budget.new(none)
   whole = Problem { ranges: try bounds.narrow(ranges, gaps, edit budget), gaps, unequals }
   if method is :tightened {
-    return choose_values(try shortcuts.tighten(whole, edit budget), :any_values, edit budget)
+    return values_for(try shortcuts.tighten(whole, edit budget), :any_values, edit budget)
   }
 
   if method is :guessed and shortcuts.guess(whole, edit budget) is some(values) { return values }
@@ -62,7 +70,8 @@ fn solve_by(method: Method, ranges: [Range], gaps: [Gap], unequals: [Unequal]) -
     } {
       :solved(values) => return values
       :impossible => return none
-      :unfinished => {}
+      :dragged => panic("there's no end to its spare")
+      :running => {}
     }
   }
 }
@@ -184,21 +193,21 @@ test "setting a table aside changes neither whether it's solved, nor the values 
     whole.ranges.extend([any_i64, any_i64])
     whole.unequals.push(Unequal { left: 81, right: 80, offset: 0 })
 
-    var search = Decisions.new(whole, 0, edit budget)
-    while search.step(edit budget) is :unfinished {}
-    if not search.set_aside.is_empty() { set_aside_count += 1 }
+    var search = Decisions.new(whole, 0, edit budget), progress = Progress.running
+    while progress is :running { progress = search.step(edit budget) }
+    if progress is :dragged { set_aside_count += 1 }
 
-    usual = choose_values(whole, :usual_values, edit budget)
-    hasty = choose_values(whole, :any_values, edit budget)
+    usual = values_for(whole, :usual_values, edit budget)
+    hasty = values_for(whole, :any_values, edit budget)
     expect (hasty is none) == (usual is none)
     (some(expected), some(values)) = (usual, hasty) else continue
     expect is_allowed(values, whole.gaps, whole.unequals)
     for i, range in whole.ranges { expect range.low <= values[i] <= range.high }
 
     // A dead end anywhere hands every group to the race.
-    var patient = Decisions.new(whole, none, edit budget)
-    while patient.step(edit budget) is :unfinished {}
-    if not patient.has_gone_back { expect values[80..] == expected[80..] }
+    if decide_until_dead_end(whole, none, edit budget) is not :dead_end(_) {
+      expect values[80..] == expected[80..]
+    }
   }
 
   expect set_aside_count > 100

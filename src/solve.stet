@@ -94,7 +94,11 @@ fn choose_numbers(
   budget.spend(:make_rule, system.ranges.size + system.gaps.size + system.unequals.size)
   ranges = bounds.narrow(system.ranges, system.gaps, edit budget) else fail Clash.no_values
   problem = Problem { ranges, gaps: take system.gaps, unequals: take system.unequals }
-  values = search.choose_values(problem, wanted, edit budget) else fail Clash.no_values
+  values = match search.choose_values(problem, wanted, edit budget) {
+    :solved(values) => values
+    :impossible => fail Clash.no_values
+    :gave_up => fail Undecided {}
+  }
 
   var numbers = Map<PlaceId, Choice>()
   for place, variable in system.variables {

@@ -3,7 +3,7 @@
 import ./bounds { Range }
 import ./budget { Budget }
 import ./crowds { Crowds, Domain }
-import ./problem { Outcome, Problem, Unequal }
+import ./problem { Problem, Progress, Unequal }
 
 // A part of a variable's range, which is to be tried once the trail is back to this size.
 type Trial { variable: Size, range: Range, trail_size: Size }
@@ -36,8 +36,8 @@ pub fn Trials.work(self) -> Int { @crowds.work + @rounds * @problem.size() }
 pub fn Trials.is_advancing(self) -> Bool { @rounds > 0 and not @has_gone_back }
 
 // A step is kept short, so that the other search gets its turn.
-pub fn Trials.step(edit self, edit budget: Budget) -> Outcome {
-  if @crowds.grow(edit budget) { return :unfinished }
+pub fn Trials.step(edit self, edit budget: Budget) -> Progress {
+  if @crowds.grow(edit budget) { return :running }
 
   @rounds += 1
   ranges = bounds.narrow(@ranges, @problem.gaps, edit budget) else return @go_back()
@@ -48,7 +48,7 @@ pub fn Trials.step(edit self, edit budget: Budget) -> Outcome {
   // What one round rules out may rule out more.
   trail_size = @trail.size
   for variable, domain in domains { @change(variable, trimmed(domain)) }
-  if @trail.size > trail_size { return :unfinished }
+  if @trail.size > trail_size { return :running }
   if not @crowds.have_room(domains, edit budget) { return @go_back() }
 
   open = @contested.filter(variable => not @ranges[variable].is_single())
@@ -58,17 +58,17 @@ pub fn Trials.step(edit self, edit budget: Budget) -> Outcome {
   @try_next()
 }
 
-fn Trials.go_back(edit self) -> Outcome {
+fn Trials.go_back(edit self) -> Progress {
   @has_gone_back = true
   @try_next()
 }
 
-fn Trials.try_next(edit self) -> Outcome {
+fn Trials.try_next(edit self) -> Progress {
   trial = @untried.pop() else return :impossible
   for (variable, range) in reverse @trail[trial.trail_size..] { @ranges[variable] = range }
   @trail.truncate(trial.trail_size)
   @change(trial.variable, trial.range)
-  :unfinished
+  :running
 }
 
 // Plans to try the value that's nearest to zero, then those above it, and then those below.

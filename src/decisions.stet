@@ -6,7 +6,7 @@
 // so the width of a range costs nothing.
 import ./bounds { Gap }
 import ./budget { Budget }
-import ./drag { Drag }
+import ./drag { Drag, Spare }
 import ./edges { Edge, Edges }
 import ./problem { Problem, Progress, Unequal, starting_values }
 import ./violations { Violations }
@@ -43,7 +43,7 @@ pub type Decisions {
   // variables in dragged groups, whose values are no solution
 }
 
-pub fn Decisions.new(problem: Problem, spare: Int?, edit budget: Budget) -> Decisions {
+pub fn Decisions.new(problem: Problem, spare: Spare, edit budget: Budget) -> Decisions {
   budget.spend(:index_rule, problem.size())
   Problem { ranges, gaps, .. } = problem
   var decisions = Decisions {
@@ -84,7 +84,7 @@ pub type Opening =
   | dead_end(dragged: Set<Size>)
 
 // Each Unequal takes one decision at most, so this needs no limit.
-pub fn decide_until_dead_end(problem: Problem, spare: Int?, edit budget: Budget) -> Opening {
+pub fn decide_until_dead_end(problem: Problem, spare: Spare, edit budget: Budget) -> Opening {
   var decisions = Decisions.new(problem, spare, edit budget), dragged = Set<Size>()
   while decisions.next_violation(edit budget) is some(unequal) {
     owner = problem.owner(unequal)

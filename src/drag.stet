@@ -7,8 +7,13 @@ import ./problem { Problem }
 pub type Drag {
   group_of: List<Size>,  // for each variable, a position in `accounts`
   accounts: List<Account>,
-  pub readonly spare: Int?,  // or none if there's no end to it
+  pub readonly spare: Spare,
 }
+
+// What's left for groups that have used up their own allowances. An amount can fall below zero.
+pub type Spare = amount(Int) | endless
+
+pub const no_spare = Spare.amount(0)
 
 // Following a gap that the facts state has this cost. Other work is cheaper, and more so where
 // variables have many rivals, since ids that all differ take a pass or two for each id.
@@ -25,9 +30,11 @@ fn Account.overdraft(self) -> Int {
 }
 
 // Enough for a table of some hundreds of rows, and for any larger input that isn't dragged.
-pub fn usual_spare(problem: Problem) -> Int { gap_cost * (1_000_000 + 8 * problem.size()) }
+pub fn usual_spare(problem: Problem) -> Spare {
+  :amount(gap_cost * (1_000_000 + 8 * problem.size()))
+}
 
-pub fn Drag.new(problem: Problem, spare: Int?) -> Drag {
+pub fn Drag.new(problem: Problem, spare: Spare) -> Drag {
   group_of = problem.group_numbers()
   var accounts = List.filled(group_of.size, Account {})
   for group in group_of { accounts[group].variable_count += 1 }
@@ -45,7 +52,7 @@ pub fn Drag.set_used(edit self, variable: Size, used: Int) {
   edit account = @accounts[@group_of[variable]]
   before = account.overdraft()
   account.used = used
-  if edit @spare is some(left) { left -= account.overdraft() - before }
+  if edit @spare is :amount(left) { left -= account.overdraft() - before }
 }
 
 pub fn Drag.charge(edit self, variable: Size, gap_count: Int, other_count: Int) {
@@ -54,5 +61,5 @@ pub fn Drag.charge(edit self, variable: Size, gap_count: Int, other_count: Int) 
 }
 
 pub fn Drag.is_too_great(self, variable: Size) -> Bool {
-  @spare is some(left) and left < 0 and @accounts[@group_of[variable]].overdraft() > 0
+  @spare is :amount(left) and left < 0 and @accounts[@group_of[variable]].overdraft() > 0
 }

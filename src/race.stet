@@ -3,6 +3,7 @@
 // their work and not by the clock, which keeps the answer the same each time.
 import ./budget { Budget }
 import ./decisions { Decisions }
+import ./drag { Spare }
 import ./problem { Outcome, Problem }
 import ./trials { Trials }
 
@@ -12,7 +13,7 @@ pub type Finish = ended(Outcome) | dragged
 // either search is getting on with no dead end, and leaves out the work that its size accounts for.
 //
 // It takes what it has used from `spare`.
-pub fn race(problem: Problem, edit spare: Int?, edit budget: Budget) -> Finish {
+pub fn race(problem: Problem, edit spare: Spare, edit budget: Budget) -> Finish {
   var decisions = Decisions.new(problem, spare, edit budget)
   var trials = Trials.new(problem), spent_before = budget.spent
   allowance = allowance_for(problem)

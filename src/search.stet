@@ -1,16 +1,18 @@
 // Chooses values that keep every gap and avoid every forbidden equality.
 //
-// It starts with the search in decisions.stet. Once that has met a dead end, it's raced against the
-// one in trials.stet. A group of the problem that's dragged along (drag.stet) is set aside, and
-// given to shortcuts.stet.
+// There are three stages. Each passes on to the next just the groups that its search drags along
+// (drag.stet), as happens in a long table. The last passes on none, so there's always an end.
+// 1. Search the problem as it is.
+// 2. Add the gaps that every solution keeps, and search again.
+// 3. Guess the rest. If that fails, search on, however much it drags.
 import ./budget { Budget, Undecided }
 import ./decisions { decide_until_dead_end }
-import ./drag
+import ./drag { Spare }
 import ./problem { Outcome, Problem, starting_values }
 import ./race { Finish, race }
 import ./shortcuts
 
-// A shortcut may choose other values than the search would have, so it's usually put off.
+// The later stages may choose other values than the first would have, so they're usually put off.
 pub type Wanted = usual_values | any_values
 
 // Fails only if the budget's total is used up. A search that reaches its own limit gives up.
@@ -20,18 +22,27 @@ pub fn choose_values(problem: Problem, wanted: Wanted, edit budget: Budget) -> O
     return :solved(starting_values(problem.ranges, problem.gaps, edit budget))
   }
 
-  spare = if wanted is :usual_values { drag.usual_spare(problem) } else { 0 }
-  solve_by_groups(problem, spare, :tighten, edit budget)
+  spare = if wanted is :usual_values { drag.usual_spare(problem) } else { drag.no_spare }
+  search(problem, spare, edit budget, tighten_and_search)
 }
 
-// What to try next, if a group is dragged.
-type Shortcut = tighten | guess
+fn tighten_and_search(problem: Problem, edit budget: Budget) -> Outcome {
+  tightened = shortcuts.tighten(problem, edit budget) else return :impossible
+  search(tightened, drag.no_spare, edit budget, guess_or_search)
+}
 
-fn solve_by_groups(
+fn guess_or_search(problem: Problem, edit budget: Budget) -> Outcome {
+  if shortcuts.guess(problem, edit budget) is some(values) { return :solved(values) }
+  search(problem, :endless, edit budget, (_, edit _) => panic("an endless spare never runs out"))
+}
+
+// Gives each group that's dragged to `next_stage` as soon as it comes to it, since the groups'
+// order decides how much of the limit each one gets.
+fn search(
   problem: Problem,
-  take spare: Int?,
-  shortcut: Shortcut,
+  spare: Spare,
   edit budget: Budget,
+  next_stage: fn(Problem, edit Budget) -> Outcome fails Undecided,
 ) -> Outcome {
   // Most problems have no dead end. After one, every group starts again, in a race of its own.
   (start, dragged, needs_race) = match decide_until_dead_end(problem, spare, edit budget) {
@@ -42,7 +53,7 @@ fn solve_by_groups(
       (starting_values(problem.ranges, problem.gaps, edit budget), dragged, true)
   }
 
-  var values = start, has_given_up = false
+  var values = start, spare_left = spare, has_given_up = false
   for group in problem.groups() {
     budget.spend(:make_rule, group.problem.size())
     is_dragged = group.variables.any((variable, _) => dragged.has(variable))
@@ -51,12 +62,12 @@ fn solve_by_groups(
     finish: Finish = if is_dragged {
       :dragged
     } else {
-      race(group.problem, edit spare, edit budget)
+      race(group.problem, edit spare_left, edit budget)
     }
 
     outcome = match take finish {
       :ended(outcome) => outcome
-      :dragged => take_shortcut(group.problem, shortcut, edit budget)
+      :dragged => next_stage(group.problem, edit budget)
     }
 
     match outcome {
@@ -67,18 +78,4 @@ fn solve_by_groups(
   }
 
   if has_given_up { :gave_up } else { :solved(values) }
-}
-
-fn take_shortcut(problem: Problem, shortcut: Shortcut, edit budget: Budget) -> Outcome {
-  match shortcut {
-    :tighten => {
-      tightened = shortcuts.tighten(problem, edit budget) else return :impossible
-      solve_by_groups(tightened, 0, :guess, edit budget)
-    }
-    :guess => {
-      values = shortcuts.guess(problem, edit budget)
-        else return solve_by_groups(problem, none, :guess, edit budget)
-      :solved(values)
-    }
-  }
 }

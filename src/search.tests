@@ -61,16 +61,16 @@ fn solve_by(method: Method, ranges: [Range], gaps: [Gap], unequals: [Unequal]) -
 
   if method is :guessed and shortcuts.guess(whole, edit budget) is some(values) { return values }
 
-  var search = Decisions.new(whole, none, edit budget), trials = Trials.new(whole)
+  var decisions = Decisions.new(whole, :endless, edit budget), trials = Trials.new(whole)
   loop {
     match if method is :trials_alone {
       trials.step(edit budget)
     } else {
-      search.step(edit budget)
+      decisions.step(edit budget)
     } {
       :solved(values) => return values
       :impossible => return none
-      :dragged => panic("there's no end to its spare")
+      :dragged => panic("an endless spare never runs out")
       :running => {}
     }
   }
@@ -193,8 +193,8 @@ test "setting a table aside changes neither whether it's solved, nor the values 
     whole.ranges.extend([any_i64, any_i64])
     whole.unequals.push(Unequal { left: 81, right: 80, offset: 0 })
 
-    var search = Decisions.new(whole, 0, edit budget), progress = Progress.running
-    while progress is :running { progress = search.step(edit budget) }
+    var decisions = Decisions.new(whole, drag.no_spare, edit budget), progress = Progress.running
+    while progress is :running { progress = decisions.step(edit budget) }
     if progress is :dragged { set_aside_count += 1 }
 
     usual = values_for(whole, :usual_values, edit budget)
@@ -205,7 +205,7 @@ test "setting a table aside changes neither whether it's solved, nor the values 
     for i, range in whole.ranges { expect range.low <= values[i] <= range.high }
 
     // A dead end anywhere hands every group to the race.
-    if decide_until_dead_end(whole, none, edit budget) is not :dead_end(_) {
+    if decide_until_dead_end(whole, :endless, edit budget) is not :dead_end(_) {
       expect values[80..] == expected[80..]
     }
   }

@@ -1,5 +1,17 @@
 // Limits the work of a run. Work is counted and never timed, so the same input always gets the same
 // answer.
+//
+// There are four counts, each with its own unit and its own job.
+// - A `Budget` counts all the work, and says when to stop. It can withhold an answer, or leave more
+//   facts in a conflict, but it never changes the numbers that are chosen.
+// - `rules_read` says whose turn it is in a race (race.stet), and so whose numbers win.
+// - `Drag` says when a group goes on to the next stage (search.stet), which may choose others.
+// - `Sweep.credit` says how far to look for the gaps that such a group has to keep
+//   (shortcuts.stet).
+//
+// The last three steer the search, and none of them looks at the budget. Changing what one of them
+// counts can change the numbers chosen. It also changes what the budget is spent on, and so what's
+// undecided and where a conflict is cut short.
 
 // A limit was reached before the solver could tell whether the facts can hold.
 pub data Undecided {}

@@ -20,7 +20,7 @@ pub type Crowds {
   growing: Set<Size> = Set(),
   candidates: Deque<Size> = Deque(),  // rivals of its members, which may yet join it
   found: List<List<Size>> = [],
-  pub readonly work: Int = 0,  // about how many pairs it has looked at
+  pub readonly rules_read: Int = 0,  // a rough count for the race, in which each pair is a rule
 }
 
 // Constants are left out, since their values are already excluded from their rivals' domains.
@@ -40,7 +40,7 @@ pub fn Crowds.new(problem: Problem) -> Crowds {
 pub fn Crowds.grow(edit self, edit budget: Budget) -> Bool {
   if @candidates.pop_front() is some(candidate) {
     if @growing.has(candidate) { return true }
-    @work += @growing.size
+    @rules_read += @growing.size
     budget.spend(:compare_rival, @growing.size)
     if @growing.all(member => @must_differ(member, candidate)) { @admit(candidate, edit budget) }
   } else if not @growing.is_empty() {
@@ -58,7 +58,7 @@ pub fn Crowds.grow(edit self, edit budget: Budget) -> Bool {
 
 fn Crowds.admit(edit self, member: Size, edit budget: Budget) {
   @growing.add(member)
-  @work += @rivals[member].size
+  @rules_read += @rivals[member].size
   budget.spend(:queue_rival, @rivals[member].size)
 
   // Those with the fewest values are the likeliest to run short, so they're asked first.
@@ -80,7 +80,7 @@ fn Crowds.must_differ(self, one: Size, other: Size) -> Bool {
 }
 
 pub fn Crowds.have_room(edit self, domains: [Domain], edit budget: Budget) -> Bool {
-  @work += @found.sum(crowd => crowd.size * crowd.size)
+  @rules_read += @found.sum(crowd => crowd.size * crowd.size)
   @found.all(crowd => has_room(crowd, domains, edit budget))
 }
 

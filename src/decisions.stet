@@ -38,9 +38,8 @@ pub type Decisions {
   trail: List<(Size, Ceiling)> = [],  // what the ceilings were before the decisions
   pub readonly has_gone_back: Bool = false,
   edges_followed: Int = 0,
-  gaps_followed: Int = 0,   // those edges that no decision added
-  pub readonly drag: Drag,  // of the decisions that stand
-  // variables in dragged groups, whose values are no solution
+  own_gaps_followed: Int = 0,  // those edges that no decision added
+  pub readonly drag: Drag,     // of the decisions that stand
 }
 
 pub fn Decisions.new(problem: Problem, spare: Spare, edit budget: Budget) -> Decisions {
@@ -61,8 +60,8 @@ pub fn Decisions.new(problem: Problem, spare: Spare, edit budget: Budget) -> Dec
   decisions
 }
 
-// Returns about how many rules it has looked at.
-pub fn Decisions.work(self) -> Int { @edges_followed + @violations.work }
+// Returns a rough count, for the race.
+pub fn Decisions.rules_read(self) -> Int { @edges_followed + @violations.rules_read }
 
 fn Decisions.add_edge(edit self, edge: Edge) {
   @edges_by_lower.add(edge.gap.lower, edge)
@@ -134,7 +133,7 @@ fn Decisions.apply_last_decision(edit self, edit budget: Budget) -> Blame? {
   last = @stack.size - 1
   edge = Edge { gap: @stack[last].gap, decision: last }
   @add_edge(edge)
-  (edges_before, gaps_before) = (@edges_followed, @gaps_followed)
+  (edges_before, own_gaps_before) = (@edges_followed, @own_gaps_followed)
   if @lower_ceilings(edge, edit budget) is some(stuck) {
     return @blame_for(stuck, last, edit budget)
   }
@@ -149,7 +148,12 @@ fn Decisions.apply_last_decision(edit self, edit budget: Budget) -> Blame? {
   }
 
   @raise_values(edge, edit budget)
-  @drag.charge(@stack[last].owner, @gaps_followed - gaps_before, @edges_followed - edges_before)
+  @drag.charge(
+    @stack[last].owner,
+    rule_count: @edges_followed - edges_before,
+    own_gap_count: @own_gaps_followed - own_gaps_before,
+  )
+
   none
 }
 
@@ -193,7 +197,7 @@ fn Decisions.raise_values(edit self, added: Edge, edit budget: Budget) {
 fn Decisions.count_edge(edit self, edge: Edge, edit budget: Budget) {
   budget.spend(:follow_edge, 1)
   @edges_followed += 1
-  if edge.decision is none { @gaps_followed += 1 }
+  if edge.decision is none { @own_gaps_followed += 1 }
 }
 
 // Follows the edges that lowered a ceiling. They either end, or loop through the last decision.

@@ -1,7 +1,9 @@
 // Notices when a search drags a table along. A decision in one row can move all the others, so a
 // decision for each row takes time and memory by the square of the table's length.
 //
-// Each group of a problem has an allowance in step with its size, and they share some to spare.
+// Each group of a problem has an allowance in step with its size, and they share some to spare. A
+// group that has used up both is dragged, and the next stage may choose other numbers for it. So
+// every number here is a rough one that has to stay as it is, for the answers to stay as they are.
 import ./problem { Problem }
 
 pub type Drag {
@@ -15,23 +17,34 @@ pub type Spare = amount(Int) | endless
 
 pub const no_spare = Spare.amount(0)
 
-// Following a gap that the facts state has this cost. Other work is cheaper, and more so where
-// variables have many rivals, since ids that all differ take a pass or two for each id.
-const gap_cost = 1024
+// Dragging a table means following the problem's own gaps from row to row, so that costs most. The
+// unit is large so that the cost of reading a rule can be a fraction of it.
+const own_gap_cost = 1024
+
+// Even a search that drags nothing reads each rule a few times, which mustn't use up its allowance.
+const least_reads_per_rule = 8
+
+// A small group's allowance is padded by this many rules. Work by the square of its size costs
+// little, so it's left to the search even when there's no spare.
+const extra_rules = 200
 
 type Account { variable_count: Int = 0, gap_count: Int = 0, unequal_count: Int = 0, used: Int = 0 }
 
-fn Account.other_cost(self) -> Int {
-  gap_cost / (8 + min(@unequal_count / @variable_count, @variable_count))
+// It's lower where variables have many rivals, since ids that all differ take a pass or two for
+// each id. A run of values has many Unequals but few rivals, so those are capped by the variables.
+fn Account.read_cost(self) -> Int {
+  rival_count = min(@unequal_count / @variable_count, @variable_count)
+  own_gap_cost / (least_reads_per_rule + rival_count)
 }
 
 fn Account.overdraft(self) -> Int {
-  max(@used - gap_cost * (200 + @variable_count + @gap_count + @unequal_count), 0)
+  max(@used - own_gap_cost * (extra_rules + @variable_count + @gap_count + @unequal_count), 0)
 }
 
-// Enough for a table of some hundreds of rows, and for any larger input that isn't dragged.
+// The fixed part is enough for a table of some hundreds of rows, which thus gets the first stage's
+// numbers. The part for each rule is enough for any larger input that isn't dragged.
 pub fn usual_spare(problem: Problem) -> Spare {
-  :amount(gap_cost * (1_000_000 + 8 * problem.size()))
+  :amount(own_gap_cost * (1_000_000 + 8 * problem.size()))
 }
 
 pub fn Drag.new(problem: Problem, spare: Spare) -> Drag {
@@ -55,9 +68,11 @@ pub fn Drag.set_used(edit self, variable: Size, used: Int) {
   if edit @spare is :amount(left) { left -= account.overdraft() - before }
 }
 
-pub fn Drag.charge(edit self, variable: Size, gap_count: Int, other_count: Int) {
+// Charges for reading some rules, and more for those among them that are the problem's own gaps.
+pub fn Drag.charge(edit self, variable: Size, rule_count: Int, own_gap_count: Int) {
   account = @accounts[@group_of[variable]]
-  @set_used(variable, account.used + gap_count * gap_cost + other_count * account.other_cost())
+  cost = rule_count * account.read_cost() + own_gap_count * own_gap_cost
+  @set_used(variable, account.used + cost)
 }
 
 pub fn Drag.is_too_great(self, variable: Size) -> Bool {

@@ -1,6 +1,6 @@
 // Races the two searches. Deciding which variable is the greater is slow when there are few values
-// to go round, and trying values is slow when there are many. So they take turns, by a count of
-// their work and not by the clock, which keeps the answer the same each time.
+// to go round, and trying values is slow when there are many. So they take turns, and the one that
+// has read fewer rules goes next. The winner's values are used, so those counts can change them.
 import ./budget { Budget }
 import ./decisions { Decisions }
 import ./drag { Spare }
@@ -18,7 +18,7 @@ pub fn race(problem: Problem, edit spare: Spare, edit budget: Budget) -> Finish 
   var trials = Trials.new(problem), spent_before = budget.spent
   allowance = allowance_for(problem)
   loop {
-    is_decision_next = decisions.work() <= trials.work()
+    is_decision_next = decisions.rules_read() <= trials.rules_read()
     progress = if is_decision_next { decisions.step(edit budget) } else { trials.step(edit budget) }
     spare = decisions.drag.spare
     match take progress {

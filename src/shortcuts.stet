@@ -35,7 +35,10 @@ fn add_gaps(take problem: Problem, moves: Moves, edit budget: Budget) -> Problem
       added = downward.map(gap => gap.mirrored())
     }
 
-    if round == 1 and moves is :forced { added.append(forced_nearby(problem, edit budget)) }
+    // Tracing paths costs more than a sweep, so it waits until one sweep hasn't been enough. What
+    // it finds doesn't depend on the values, so it's only done once.
+    is_second_round = round == 1
+    if is_second_round and moves is :forced { added.append(forced_nearby(problem, edit budget)) }
     if added.is_empty() { break }
     problem.gaps.append(added)
     problem.ranges = try bounds.narrow(problem.ranges, problem.gaps, edit budget)
@@ -178,6 +181,8 @@ fn Sweep.place(edit self, block: Size, take supports: List<Size>, shift: i128) {
 }
 
 // Tracing is paid for by each block and each question, so it stays in step with the table's length.
+// With no credit left, a gap that's forced is missed. The search or a guess then settles that
+// Unequal, and may choose other numbers.
 const credit_per_step = 32
 
 // Returns true only if tight gaps lead up from `rival` to `block`, which then can't pass below it.

@@ -29,8 +29,8 @@ pub fn Trials.new(problem: Problem) -> Trials {
   }
 }
 
-// Returns about how many rules it has looked at.
-pub fn Trials.work(self) -> Int { @crowds.work + @rounds * @problem.size() }
+// Returns a rough count, for the race.
+pub fn Trials.rules_read(self) -> Int { @crowds.rules_read + @rounds * @problem.size() }
 
 // Returns whether it has begun to try values, and has had to take none back.
 pub fn Trials.is_advancing(self) -> Bool { @rounds > 0 and not @has_gone_back }

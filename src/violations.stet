@@ -13,7 +13,7 @@ pub type Violations {
   remaining: Size = 0,
   visits: Map<Size, Int> = Map(),  // how often each long list has been in hand
   indexes: Map<Size, Index> = Map(),
-  pub readonly work: Int = 0,  // about how many Unequals it has looked at
+  pub readonly rules_read: Int = 0,  // a rough count for the race, in which a lookup is several
 }
 
 pub fn Violations.new(problem: Problem) -> Violations {
@@ -51,9 +51,9 @@ pub fn Violations.next(
     @variable = try @unchecked.next()
     @remaining = @unequals_of[@variable].size
     if @remaining >= long_list and @problem.may_have_long_runs() { @count_visit(edit budget) }
-    work = min(@remaining, @indexes.get(@variable)?.lookup_cost() else @remaining)
-    @work += work
-    drag.charge(@variable, 0, work)
+    rule_count = min(@remaining, @indexes.get(@variable)?.lookup_cost() else @remaining)
+    @rules_read += rule_count
+    drag.charge(@variable, rule_count, own_gap_count: 0)
   }
 }
 
@@ -91,24 +91,31 @@ fn count_by_reading(unequals: [Unequal], values: [i128], edit budget: Budget) ->
 }
 
 // One variable's Unequals, by the value that each rules out. A variable that moves through a run
-// of those would otherwise read them all for each step. All constants count as one rival, -1.
+// of those would otherwise read them all for each step.
 type Index {
-  rivals: List<Int>,
-  entries: List<(Int, i128, Int)>,  // each one's rival, offset from it and position, sorted
+  rivals: List<Size>,
+  entries: List<Entry>,  // sorted
 }
 
+// The Unequal at `position` in the list rules out the rival's value plus `offset`.
+type Entry { rival: Size, offset: i128, position: Int }
+
+Entry is Ordered
+
+// One constant stands in for all, so that a run of them takes a single lookup.
 fn Index.new(ranges: [Range], unequals: [Unequal]) -> Index {
+  stand_in = unequals.first_where(unequal => ranges[unequal.right].is_single())?.right
   var entries = List.filled_by(unequals.size, position => {
     Unequal { right, offset, .. } = unequals[position]
-    if ranges[right].is_single() {
-      (-1, ranges[right].low + offset, position)
+    if ranges[right].is_single() and stand_in is some(rival) {
+      Entry { rival, offset: ranges[right].low + offset - ranges[rival].low, position }
     } else {
-      (Int(right), offset, position)
+      Entry { rival: right, offset, position }
     }
   })
 
   entries.sort()
-  var rivals = entries.map(entry => entry.0)
+  var rivals = entries.map(entry => entry.rival)
   rivals.dedup()
   Index { rivals, entries }
 }
@@ -120,10 +127,10 @@ fn Index.lookup_cost(self) -> Int { 16 * @rivals.size }
 fn Index.count_to_violation(self, value: i128, values: [i128], end: Int) -> Size {
   var count = 0
   for rival in @rivals {
-    offset = if rival < 0 { value } else { value - values[rival] }
-    after = @entries.partition_point(entry => entry < (rival, offset, end))
-    if @entries[..after].last() is some(found) and (found.0, found.1) == (rival, offset) {
-      count = max(count, found.2 + 1)
+    offset = value - values[rival]
+    after = @entries.partition_point(entry => entry < Entry { rival, offset, position: end })
+    if @entries[..after].last() is some(found) and found.rival == rival and found.offset == offset {
+      count = max(count, found.position + 1)
     }
   }
 

@@ -1,7 +1,6 @@
 // The ranges of a `for` line, and the values that its variables take.
 import ./arithmetic { Value }
 import ./expressions { Expression, parse_expression }
-import ./quotas { Quota }
 import ./scope { Scope }
 import ./tokens { Mistake, Tokens }
 
@@ -25,13 +24,14 @@ pub fn parse_ranges(edit input: Tokens, edit scope: Scope) -> List<ForRange> {
   }
 }
 
-// Calls `action` with each combination of values, in order. A mistake gains the values that the
-// variables had.
-pub fn for_each_combination(
+// Calls `action` with each combination of values, in order. Each time that a range starts, it calls
+// `on_start` with how many values that has, and those of the earlier variables. A mistake gains the
+// values that the variables had.
+pub fn for_each_combination<E>(
   ranges: [ForRange],
-  edit quota: Quota,
-  action: fn([Value]) fails Mistake,
-) fails Mistake {
+  on_start: fn(ForRange, i128, [Value]) fails E,
+  action: fn([Value]) fails Mistake | E,
+) {
   var values = List<Value>(), highs = List<Value>()
   {
     loop {
@@ -39,7 +39,7 @@ pub fn for_each_combination(
         low = range.low.value(values)
         high = range.high.value(values)
         if low <= high {
-          quota.spend(high - low + 1, range.low.start)
+          on_start(range, high - low + 1, values)
           values.push(low)
           highs.push(high)
           continue

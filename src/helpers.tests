@@ -1,7 +1,8 @@
 import ./description { Description }
 import ./integers { Integer }
+import ./parse { BadFile }
 import ./plans { Plan }
-import ./reader { BadFile, Reader }
+import ./reader { Reader }
 
 // Parses one file, which is named "in".
 pub fn describe(text: Str, address_type: Integer = :u64) -> Description {

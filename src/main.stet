@@ -11,8 +11,9 @@ import ./integers { ByteOrder, Integer }
 import ./meaning
 import ./memory_map
 import ./packing { TooLarge }
+import ./parse { BadFile }
 import ./places { Clash }
-import ./reader { BadFile, Reader }
+import ./reader { Reader }
 import ./tokens
 
 // The bytes that are saved are an image that's right for the facts that were read.

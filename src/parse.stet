@@ -1,86 +1,76 @@
-// Reads the input language, which README.md describes.
+// Reads the lines of the input language, which README.md describes.
+import scan { ParseError }
 import ./description { Description, Fact }
-import ./layouts { Layouts }
+import ./for_ranges { ForRange, for_each_combination, parse_ranges, with_values }
 import ./parse_declarations { eat_declaration }
 import ./parse_facts { Chain, parse_chain }
-import ./quotas { Quota }
-import ./for_ranges { ForRange, for_each_combination, parse_ranges, with_values }
 import ./resolve { Resolver }
 import ./scope { Scope }
 import ./tokens { Mistake, Tokens, expected_line_end }
 
-// One reading of the input. If it's counting, it holds the input to its limits, and leaves out the
-// facts of `for` lines.
-pub type Pass {
-  scope: Scope,
-  is_counting: Bool,
-  values: Quota,
-  steps: Quota,
-  pub readonly has_left_out_facts: Bool = false,
+pub data BadFile { file: Text, error: ParseError }
+
+// A line that states facts, as it's written. It has no ranges unless it starts with `for`.
+pub data FactLine {
+  file: Str,
+  input: read Tokens,  // stands at the line's end
+  start: Size,
+  ranges: [ForRange],
+  chain: read Chain,
 }
 
-pub fn Pass.new(take layouts: Layouts, is_counting: Bool) -> Pass {
-  Pass {
-    scope: Scope { description: Description { layouts } },
-    is_counting,
-    values: Quota { counted: :values, is_lifted: not is_counting },
-    steps: Quota { counted: :steps, is_lifted: not is_counting },
-  }
-}
-
-pub fn Pass.has_too_many(self) -> Bool { @values.is_exceeded() or @steps.is_exceeded() }
-
-pub fn Pass.into_description(take self) -> Description { @scope.description }
-
-// Adds one file's statements. Its lines have to end with LF.
-pub fn Pass.add_file(edit self, file: Str, text: Str) {
+// Adds a file's declarations to the scope, and passes each other line to `on_facts`. The lines have
+// to end with LF.
+pub fn parse_file<E>(
+  edit scope: Scope,
+  file: Str,
+  text: Str,
+  on_facts: fn(FactLine, edit Description) fails Mistake | E,
+) {
   var input = Tokens.new(text)
   input.eat_line_breaks()
-  while not input.is_at_end() {
-    @add_statement(edit input, file) catch Mistake { at, message } {
-      fail input.error_at(at, message)
-    }
+  {
+    while not input.is_at_end() {
+      if not eat_declaration(edit input, edit scope) {
+        start = input.offset()
+        ranges = if input.eat_soft_keyword("for") {
+          parse_ranges(edit input, edit scope)
+        } else {
+          []
+        }
 
-    if not input.eat_line_breaks() and not input.is_at_end() { fail input.error(expected_line_end) }
+        chain = parse_chain(edit input, scope)
+        scope.variables.clear()
+        on_facts(FactLine { file, input, start, ranges, chain }, edit scope.description)
+      }
+
+      if not input.eat_line_breaks() and not input.is_at_end() {
+        fail input.error(expected_line_end)
+      }
+    }
+  } catch Mistake { at, message } {
+    fail input.error_at(at, message)
   }
 }
 
-fn Pass.add_statement(edit self, edit input: Tokens, file: Str) {
-  if not eat_declaration(edit input, edit @scope) { @add_facts(edit input, file) }
+// Adds a file's declarations and all of its facts, with no limit on how many it stands for.
+pub fn write_out_file(edit scope: Scope, file: Str, text: Str) {
+  parse_file(
+    edit scope,
+    file,
+    text,
+    (line, edit description) => line.write_out(edit description),
+  ) catch error {
+    fail BadFile { file, error }
+  }
 }
 
 // Adds a fact, or one for each combination of values if the line has ranges.
-fn Pass.add_facts(edit self, edit input: Tokens, file: Str) {
-  start = input.offset()
-  ranges = if input.eat_soft_keyword("for") { parse_ranges(edit input, edit @scope) } else { [] }
-  chain = parse_chain(edit input, @scope)
-  @scope.variables.clear()
-
-  if @is_counting {
-    @count(ranges, chain)
-    if not ranges.is_empty() { return }
-  }
-
-  line = input.line
-  written = input.text_since(start)
-  edit description = @scope.description
-  for_each_combination(ranges, edit @values, variables => {
-    comparisons = Resolver { description, input, variables }.comparisons(chain)
-    text = with_values(written, ranges, variables)
-    description.facts.push(Fact { file, line, text, comparisons })
-  })
-}
-
-fn Pass.count(edit self, ranges: [ForRange], chain: Chain) {
-  repeats = chain.repeats()
-  if ranges.is_empty() and repeats.is_empty() { return }
-
-  // This comes first, since counting can stop at a mistake that isn't the line's first.
-  if not ranges.is_empty() { @has_left_out_facts = true }
-  edit steps = @steps
-  for_each_combination(ranges, edit @values, variables => {
-    for repeat in repeats {
-      steps.spend(i128(repeat.times(variables)) * repeat.moves.size, repeat.count.start)
-    }
+pub fn FactLine.write_out(self, edit description: Description) {
+  written = @input.text_since(@start)
+  for_each_combination(@ranges, on_start: (_, _, _) => {}, action: variables => {
+    comparisons = Resolver { description, input: @input, variables }.comparisons(@chain)
+    text = with_values(written, @ranges, variables)
+    description.facts.push(Fact { file: @file, line: @input.line, text, comparisons })
   })
 }

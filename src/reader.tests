@@ -1,3 +1,5 @@
+import ./parse { BadFile }
+
 const declarations = "struct Node \{ key: u8, kids: [2]*Node, next: *Node }\nlet a: Node\n"
 
 // Reads files named 1, 2 and so on, after the declarations. It leaves their `for` lines unwritten,

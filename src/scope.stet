@@ -1,6 +1,8 @@
 // The names that a line of the input can use. Objects, constants and variables share them.
 import ./arithmetic { Value }
 import ./description { Description }
+import ./integers { Integer }
+import ./layouts { Layouts }
 import ./tokens { Tokens }
 
 const keywords: List<Text> = ["struct", "union", "let", "null"]
@@ -9,6 +11,10 @@ pub data Scope {
   description: Description,
   constants: Map<Text, Value> = Map(),
   variables: Map<Text, Size> = Map(),  // this line's, with the position of each one's range
+}
+
+pub fn Scope.new(address_type: Integer) -> Scope {
+  Scope { description: Description { layouts: Layouts.new(address_type) } }
 }
 
 // Reads the name in a declaration, which has to be free.

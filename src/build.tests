@@ -1,7 +1,8 @@
 import random
 import ./conflict
+import ./drawings { Drawing }
 import ./dumps { Dump }
-import ./helpers { describe, describe_plan, distinct_ids, ids_above_base }
+import ./helpers { describe, describe_drawing, distinct_ids, ids_above_base, order_for }
 import ./integers
 import ./plans
 import ./worlds
@@ -68,11 +69,9 @@ fn overlap(one: Int, one_size: Int, other: Int, other_size: Int) -> Bool {
 // overlap unless those overlap there too, in the same way.
 test "facts that some memory meets are built, aligned, and overlap only where they must" {
   for seed in 0..1200 {
-    plan = plans.for_seed(seed)
-    var world = worlds.World(plan, seed)
-    facts = List.filled_by(1 + seed % 25, _ => world.true_fact())
-    order: ByteOrder = if seed % 2 == 0 { :little } else { :big }
-    dump = dump_of(plan, build(describe_plan(plan, worlds.texts(facts)), 0x10, order).image)
+    drawing = drawings.true_facts(seed, 1 + seed % 25)
+    Drawing { plan, facts } = drawing
+    dump = dump_of(plan, build(describe_drawing(drawing), 0x10, order_for(seed)).image)
     for fact in facts { expect dump.meets(fact) }
 
     routes = worlds.routes_in(facts)
@@ -120,13 +119,10 @@ test "what's mentioned by one name is mentioned by all" {
 
 test "a fill takes the place of zero in just the bytes that no fact reads" {
   for seed in 0..1200 {
-    plan = plans.for_seed(seed)
-    var world = worlds.World(plan, seed)
-    facts = List.filled_by(seed % 25, _ => world.true_fact())
-    description = describe_plan(plan, worlds.texts(facts))
-    order: ByteOrder = if seed % 2 == 0 { :little } else { :big }
+    drawing = drawings.true_facts(seed, seed % 25)
+    (description, order) = (describe_drawing(drawing), order_for(seed))
     plain = build(description, 0x10, order).image
-    mentioned = dump_of(plan, plain).bytes_read_by(facts)
+    mentioned = dump_of(drawing.plan, plain).bytes_read_by(drawing.facts)
 
     fill = u8(seed % 256)
     bytes =

@@ -1,8 +1,8 @@
 import ./build
-import ./helpers { describe, describe_plan, distinct_ids, ids_above_base }
+import ./drawings { Drawing }
+import ./helpers { describe, describe_drawing, describe_plan, distinct_ids, ids_above_base }
 import ./judge
-import ./plans { Plan }
-import ./worlds { Statement, World }
+import ./plans
 
 // The facts start on line 8.
 fn report_for(facts: [Text]) -> Text {
@@ -41,27 +41,31 @@ test "one fact can be a conflict by itself" {
   expect report_for(["count == 1", fact]) == "conflict: {reason}\n  in:9: {fact}"
 }
 
-fn can_build(plan: Plan, facts: [Statement]) -> Bool {
-  description = describe_plan(plan, worlds.texts(facts))
-  _ = build.build(description, 8, :little) catch Clash(_) { return false }
+fn can_build(drawing: Drawing) -> Bool {
+  _ = build.build(describe_drawing(drawing), 8, :little) catch Clash(_) { return false }
   true
 }
 
+fn can_hold(drawing: Drawing) -> Bool { judge.verdict(drawing.plan, drawing.facts) is :possible }
+
+// The judge has to find that the facts shown can't hold, and for the reason that's given.
+fn expect_real(conflict: Conflict, drawing: Drawing) {
+  expect judge.verdict(drawing.plan, drawing.only(conflict.facts).facts)
+    == if conflict.clash is :no_values { :no_such_numbers } else { :no_such_objects }
+}
+
 // Returns the facts' conflict, if they have one, after comparing it with the judge's verdicts.
-fn judged_conflict(plan: Plan, facts: [Statement]) -> Conflict? {
-  is_possible = judge.verdict(plan, facts) is :possible
-  expect can_build(plan, facts) == is_possible
+fn judged_conflict(drawing: Drawing) -> Conflict? {
+  is_possible = can_hold(drawing)
+  expect can_build(drawing) == is_possible
   if is_possible { return none }
 
-  conflict = isolate(describe_plan(plan, worlds.texts(facts)))
-  expect conflict.is_minimal
-  shown = conflict.facts.map(i => facts[i])
-  expect not can_build(plan, shown)
-  expect judge.verdict(plan, shown)
-    == if conflict.clash is :no_values { :no_such_numbers } else { :no_such_objects }
-  for i in 0..shown.size {
-    rest = shown[..i] + shown[i + 1..]
-    expect judge.verdict(plan, rest) is :possible and can_build(plan, rest)
+  conflict = isolate(describe_drawing(drawing))
+  expect conflict.is_minimal and not can_build(drawing.only(conflict.facts))
+  expect_real(conflict, drawing)
+  for left_out in conflict.facts {
+    rest = drawing.only(conflict.facts.filter(position => position != left_out))
+    expect can_hold(rest) and can_build(rest)
   }
 
   conflict
@@ -71,39 +75,17 @@ test "facts from two memories are built, or shown with none to spare" {
   first_seed = each(0, 400, 800)
   var conflict_count = 0
   for seed in first_seed..first_seed + 400 {
-    plan = plans.for_seed(seed)
-    var one = World(plan, 2 * seed), other = World(plan, 2 * seed + 1)
-    facts = List.filled_by(2 + seed % 40, i => if i % 2 == 0 {
-      one.true_fact()
-    } else {
-      other.true_fact()
-    })
-
-    if judged_conflict(plan, facts) is not none { conflict_count += 1 }
+    if judged_conflict(drawings.from_two_memories(seed)) is not none { conflict_count += 1 }
   }
 
   expect 100 < conflict_count < 350
-}
-
-table opposite(symbol: Str) -> Str {
-  "==" => "!="
-  "!=" => "=="
-  "<"  => ">="
-  ">=" => "<"
-  ">"  => "<="
-  else => ">"
 }
 
 // Two memories mostly disagree at once, about a union. This takes longer arguments.
 test "one false fact among true ones is built, or shown with none to spare" {
   var conflicts = List<Conflict>()
   for seed in 0..1200 {
-    plan = plans.for_seed(seed)
-    var world = World(plan, seed)
-    var facts = List.filled_by(10 + seed % 40, _ => world.true_fact())
-    edit changed = facts[seed % facts.size]
-    changed.symbol = opposite(changed.symbol)
-    if judged_conflict(plan, facts) is some(conflict) { conflicts.push(conflict) }
+    if judged_conflict(drawings.one_false_fact(seed)) is some(found) { conflicts.push(found) }
   }
 
   // The draws reach each kind of conflict, and some need several facts.
@@ -119,23 +101,17 @@ test "one false fact among true ones is built, or shown with none to spare" {
 test "wherever it's cut short, the facts shown conflict, and are all needed unless it says not" {
   var cut_short_count = 0, part_way_count = 0
   for seed in 0..300 {
-    plan = plans.for_seed(seed)
-    var world = World(plan, seed)
-    var facts = List.filled_by(10 + seed % 40, _ => world.true_fact())
-    edit changed = facts[seed % facts.size]
-    changed.symbol = opposite(changed.symbol)
-    minimal = judged_conflict(plan, facts) else continue
-
-    description = describe_plan(plan, worlds.texts(facts))
+    drawing = drawings.one_false_fact(seed)
+    minimal = judged_conflict(drawing) else continue
+    description = describe_drawing(drawing)
     for power in 0..18 {
       conflict = isolate_within(description, Budget.new(0, total_limit: (1 << power) - 1))
-      expect judge.verdict(plan, conflict.facts.map(i => facts[i]))
-        == if conflict.clash is :no_values { :no_such_numbers } else { :no_such_objects }
+      expect_real(conflict, drawing)
       if conflict.is_minimal {
         expect conflict == minimal
       } else {
         cut_short_count += 1
-        if conflict.facts.size < facts.size { part_way_count += 1 }
+        if conflict.facts.size < drawing.facts.size { part_way_count += 1 }
       }
     }
   }

@@ -1,8 +1,10 @@
 import ./description { Description }
-import ./integers { Integer }
+import ./drawings { Drawing }
+import ./integers { ByteOrder, Integer }
 import ./parse { BadFile }
 import ./plans { Plan }
 import ./reader { Reader }
+import ./worlds
 
 // Parses one file, which is named "in".
 pub fn describe(text: Str, address_type: Integer = :u64) -> Description {
@@ -37,4 +39,12 @@ pub fn ids_above_base(count: Size, value_count: Size) -> Text {
 pub fn describe_plan(plan: Plan, facts: [Text] = []) -> Description {
   address_type = Integer.from_name("u{8 * plan.pointer_size}") else panic("it's 2, 4 or 8")
   describe(plan.declarations + facts.join("\n"), address_type)
+}
+
+pub fn describe_drawing(drawing: Drawing) -> Description {
+  describe_plan(drawing.plan, worlds.texts(drawing.facts))
+}
+
+pub fn order_for(seed: Int) -> ByteOrder {
+  if seed % 2 == 0 { :little } else { :big }
 }

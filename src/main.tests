@@ -4,9 +4,9 @@ import server/scenarios {
   CommandResult, check_all_or_nothing, read_file, read_file_bytes, run_command, start_command,
   write_file,
 }
-import ./helpers { describe, ids_above_base }
+import ./drawings { Drawing }
+import ./helpers { describe, ids_above_base, order_for }
 import ./map_reader { expect_map_matches }
-import ./plans
 import ./shorthand
 import ./worlds
 
@@ -48,6 +48,15 @@ test "the default machine has 8-byte pointers and is little-endian" with scenari
   })
 }
 
+// Runs true facts with the options in `machine`, which should mean this base and byte order.
+fn expect_built(drawing: Drawing, machine: Str, base: u64, endian: Str) {
+  write_file("layouts", drawing.plan.declarations)
+  input = worlds.texts(drawing.facts).join("\n")
+  result = run_command("layouts - -o image {machine}", input: input)
+  expect result.exit_code == 0 and result.stderr == ""
+  expect_map_matches(drawing, base, endian, result.stdout, read_file_bytes("image") else [])
+}
+
 test "each option of the machine works whichever others are left out" with scenarios {
   size = each(2, 4, 8)
   size_option = if size == 8 { each("", "--pointer-size 8") } else { "--pointer-size {size}" }
@@ -56,16 +65,9 @@ test "each option of the machine works whichever others are left out" with scena
   (endian_option, endian) = each(("", "little"), ("--endian big", "big"))
   with_tool(
     () => for seed in 400..412 {
-      plan = plans.drawn(seed)
-      if plan.pointer_size != size { continue }
-      var world = worlds.World(plan, seed)
-      facts = List.filled_by(10, _ => world.true_fact())
-      write_file("layouts", plan.declarations)
-
-      machine = "{size_option} {base_option} {endian_option}"
-      result = run_command("layouts - -o image {machine}", input: worlds.texts(facts).join("\n"))
-      expect result.exit_code == 0 and result.stderr == ""
-      expect_map_matches(plan, facts, base, endian, result.stdout, read_file_bytes("image") else [])
+      drawing = drawings.true_facts(seed, 10)
+      if drawing.plan.pointer_size != size { continue }
+      expect_built(drawing, "{size_option} {base_option} {endian_option}", base, endian)
     }
   )
 }
@@ -104,17 +106,10 @@ test "2-byte pointers start at 0x1000, unless a base is given" with scenarios {
 test "on drawn input, the printed map and the saved file agree with the facts" with scenarios {
   with_tool(
     () => for seed in 400..460 {
-      plan = plans.drawn(seed)
-      var world = worlds.World(plan, seed)
-      facts = List.filled_by(seed % 20, _ => world.true_fact())
-      write_file("layouts", plan.declarations)
-
-      endian = if seed % 2 == 0 { "little" } else { "big" }
-      base = u64(8 * seed)
-      machine = "--base {base} --pointer-size {plan.pointer_size} --endian {endian}"
-      result = run_command("layouts - -o image {machine}", input: worlds.texts(facts).join("\n"))
-      expect result.exit_code == 0 and result.stderr == ""
-      expect_map_matches(plan, facts, base, endian, result.stdout, read_file_bytes("image") else [])
+      drawing = drawings.true_facts(seed, seed % 20)
+      (base, endian) = (u64(8 * seed), order_for(seed).name)
+      machine = "--base {base} --pointer-size {drawing.plan.pointer_size} --endian {endian}"
+      expect_built(drawing, machine, base, endian)
     }
   )
 }

@@ -1,9 +1,10 @@
 // Reads a map as a tester would, and compares it with the image. It calls none of the program's
 // code.
 import codec
+import ./drawings { Drawing }
 import ./dumps { Dump }
 import ./plans { Plan }
-import ./worlds { Side, Statement }
+import ./worlds { Side }
 
 type Row { offset: Int, address: i128, size: Int, name: Text, type_name: Text, value: List<Text> }
 
@@ -50,16 +51,16 @@ fn look_up(plan: Plan, rows: [Row], name: Str) -> (Int, Text) {
   (offset, type_name)
 }
 
-// `facts` are true of a made-up memory. The map and the bytes are what the program made of them.
+// The facts are true of a made-up memory. The map and the bytes are what the program made of them.
 pub fn expect_map_matches(
-  plan: Plan,
-  facts: [Statement],
+  drawing: Drawing,
   base: u64,
   endian: Str,
   map: Str,
   bytes: [u8],
   fill: u8 = 0,
 ) {
+  Drawing { plan, facts } = drawing
   lines = map.lines()
   var machine = "{plan.pointer_size}-byte pointers, {endian}-endian"
   if fill != 0 { machine.add(", filled with 0x{codec.hex([fill])}") }

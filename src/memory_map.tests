@@ -1,9 +1,7 @@
 import ./build
-import ./helpers { describe, describe_plan }
-import ./integers { ByteOrder }
+import ./drawings
+import ./helpers { describe, describe_drawing, order_for }
 import ./map_reader { expect_map_matches }
-import ./plans
-import ./worlds
 
 test "the map shows objects, names, pointers and narrowed ranges" {
   description = describe(
@@ -75,19 +73,16 @@ test "what no fact mentions is shown as the fill reads" {
 
 test "a drawn map agrees with its image, and leads a tester to each fact" {
   for seed in 0..1200 {
-    plan = plans.for_seed(seed)
-    var world = worlds.World(plan, seed)
-    facts = List.filled_by(seed % 25, _ => world.true_fact())
-    order: ByteOrder = if seed % 2 == 0 { :little } else { :big }
+    drawing = drawings.true_facts(seed, seed % 25)
+    (description, order) = (describe_drawing(drawing), order_for(seed))
 
     // Half of the bases are near the last address.
-    base =
-      u64(if seed % 4 < 2 { 8 + 8 * seed } else { (i128(1) << (8 * plan.pointer_size)) - 0x4000 })
-    description = describe_plan(plan, worlds.texts(facts))
+    address_count = i128(1) << (8 * drawing.plan.pointer_size)
+    base = u64(if seed % 4 < 2 { 8 + 8 * seed } else { address_count - 0x4000 })
     for fill in [0, u8(1 + seed % 255)] {
       fixture = build.build(description, base, order, fill: fill)
       map = render(description, fixture)
-      expect_map_matches(plan, facts, base, order.name, map, fixture.image.bytes, fill)
+      expect_map_matches(drawing, base, order.name, map, fixture.image.bytes, fill)
     }
   }
 }

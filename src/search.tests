@@ -2,6 +2,7 @@ import random
 import ./bounds { Gap, Range }
 import ./budget { usual_limit }
 import ./decisions { Decisions }
+import ./plain_problems { has_solution, is_solution }
 import ./problem { Progress, Unequal }
 import ./trials { Trials }
 
@@ -21,30 +22,6 @@ fn solve(
   var budget = Budget.new(limit)
   narrowed = try bounds.narrow(ranges, gaps, edit budget)
   values_for(Problem { ranges: narrowed, gaps, unequals }, :usual_values, edit budget)
-}
-
-// Looks only at the variables that have values so far.
-fn is_allowed(values: [i128], gaps: [Gap], unequals: [Unequal]) -> Bool {
-  for Gap { lower, upper, least } in gaps {
-    if max(lower, upper) < values.size and values[upper] < values[lower] + least { return false }
-  }
-
-  for Unequal { left, right, offset } in unequals {
-    if max(left, right) < values.size and values[left] == values[right] + offset { return false }
-  }
-
-  true
-}
-
-// The plain version, which tries every value of each variable in turn.
-fn can_extend(values: List<i128>, ranges: [Range], gaps: [Gap], unequals: [Unequal]) -> Bool {
-  if not is_allowed(values, gaps, unequals) { return false }
-  range = ranges.get(values.size) else return true
-  for value in Int(range.low)..=Int(range.high) {
-    if can_extend(values + [i128(value)], ranges, gaps, unequals) { return true }
-  }
-
-  false
 }
 
 // A race could hide a wrong answer from its loser, so each search is also run by itself.
@@ -78,16 +55,15 @@ fn solve_by(method: Method, ranges: [Range], gaps: [Gap], unequals: [Unequal]) -
 
 // Returns whether there's a solution, after comparing each method with the plain version.
 fn is_solved(ranges: [Range], gaps: [Gap], unequals: [Unequal]) -> Bool {
-  has_solution = can_extend([], ranges, gaps, unequals)
+  stated = Problem { ranges, gaps, unequals }
+  is_solvable = has_solution(stated)
   for method in Method.all {
     found = solve_by(method, ranges, gaps, unequals)
-    expect (found is not none) == has_solution
-    values = found else continue
-    expect is_allowed(values, gaps, unequals)
-    for i, range in ranges { expect range.low <= values[i] <= range.high }
+    expect (found is not none) == is_solvable
+    if found is some(values) { expect is_solution(stated, values) }
   }
 
-  has_solution
+  is_solvable
 }
 
 // These are drawn to be about as often solvable as not, so that the search has to go back a lot.
@@ -114,7 +90,7 @@ test "a solution is found just when trying every value finds one" {
 }
 
 // These have constants, ranges that don't meet, and crowds that lack a pair or two.
-test "the same holds where most variables have to differ" {
+test "a solution is found just when there is one, where most variables have to differ" {
   var rng = random.new(2), solved_count = 0
   for _ in 0..1500 {
     count = 3 + rng.below(6)
@@ -131,7 +107,7 @@ test "the same holds where most variables have to differ" {
   expect 400 < solved_count < 1100
 }
 
-test "the same holds where runs of values are ruled out" {
+test "a solution is found just when there is one, where runs of values are ruled out" {
   var rng = random.new(5), solved_count = 0
   for _ in 0..200 {
     ranges = [Range { low: 0, high: 0 }, Range { low: -5, high: 30 }, Range { low: -5, high: 30 }]
@@ -174,7 +150,7 @@ fn drawn_table(seed: Int, count: Size) -> Problem {
   Problem { ranges: [Range { low: 0, high: 0 }] + List.filled(count - 1, range), gaps, unequals }
 }
 
-test "the same holds for short tables, going up or down" {
+test "a solution is found just when there is one, for short tables that go up or down" {
   var solved_count = 0
   for seed in 0..600 {
     rising = drawn_table(seed, 4 + seed % 5)
@@ -201,8 +177,7 @@ test "setting a table aside changes neither whether it's solved, nor the values 
     hasty = values_for(whole, :any_values, edit budget)
     expect (hasty is none) == (usual is none)
     (some(expected), some(values)) = (usual, hasty) else continue
-    expect is_allowed(values, whole.gaps, whole.unequals)
-    for i, range in whole.ranges { expect range.low <= values[i] <= range.high }
+    expect is_solution(whole, values)
 
     // A dead end anywhere hands every group to the race.
     if decide_until_dead_end(whole, :endless, edit budget) is not :dead_end(_) {
@@ -241,7 +216,7 @@ test "different values fill a range exactly, and one more doesn't fit" {
 }
 
 // Isolating a conflict tries just such cases.
-test "one more does fit if any two may be equal" {
+test "twenty variables fit in nineteen values if any two may be equal" {
   all_pairs = all_different(20)
   for i in 0..all_pairs.size {
     others = all_pairs[..i] + all_pairs[i + 1..]

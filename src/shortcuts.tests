@@ -1,5 +1,6 @@
 import random
 import ./bounds { Range }
+import ./plain_problems { is_solution }
 
 // A gap that some solution breaks could turn facts that hold into a conflict.
 test "tightening rules out no solution" {
@@ -22,22 +23,14 @@ test "tightening rules out no solution" {
     narrowed = bounds.narrow(ranges, gaps, edit budget) else continue
     tightened = tighten(Problem { ranges: narrowed, gaps, unequals }, edit budget)
     if tightened?.gaps.size != gaps.size { tightened_count += 1 }
+    stated = Problem { ranges, gaps, unequals }
     for code in 0..1024 {
       values = List.filled_by(5, i => ranges[i].low + ((code >> (2 * i)) & 3))
-      if is_solution(Problem { ranges, gaps, unequals }, values) {
+      if is_solution(stated, values) {
         expect tightened is some(problem) and is_solution(problem, values)
       }
     }
   }
 
   expect tightened_count > 200
-}
-
-fn is_solution(problem: Problem, values: [i128]) -> Bool {
-  for i, range in problem.ranges {
-    if not (range.low <= values[i] <= range.high) { return false }
-  }
-
-  problem.gaps.all(gap => values[gap.upper] >= values[gap.lower] + gap.least)
-    and problem.unequals.all(it => values[it.left] != values[it.right] + it.offset)
 }

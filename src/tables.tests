@@ -149,7 +149,7 @@ test "a table with any rules between its neighbors is solved in step with its le
   }
 }
 
-test "so is one whose rows are kept apart by `!=`" {
+test "a table whose rows are kept apart by `!=` is solved in step with its length" {
   set_time_limit(120s)
   first_seed = each(0, 15, 30, 45)
   for seed in first_seed..first_seed + 15 {

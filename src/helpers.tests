@@ -1,5 +1,8 @@
+import ./build { build }
 import ./description { Description }
 import ./drawings { Drawing }
+import ./dumps { Dump }
+import ./image { Image }
 import ./integers { ByteOrder, Integer }
 import ./parse { BadFile }
 import ./plans { Plan }
@@ -47,4 +50,16 @@ pub fn describe_drawing(drawing: Drawing) -> Description {
 
 pub fn order_for(seed: Int) -> ByteOrder {
   if seed % 2 == 0 { :little } else { :big }
+}
+
+pub fn image_of(text: Str) -> Image { build(describe(text), 0x10, :little).image }
+
+pub fn dump_of(plan: Plan, image: Image) -> Dump {
+  Dump {
+    plan,
+    base: image.base,
+    is_big_endian: image.order is :big,
+    bytes: image.bytes,
+    named_offsets: image.named_offsets.map(offset => Int(offset)),
+  }
 }

@@ -1,7 +1,9 @@
 // Ids that all differ, and have few values to go round.
 import random
+import server/scenarios { read_file, run_command }
 import ./conflict
 import ./helpers { describe, distinct_ids, image_of }
+import ./main { with_tool }
 import ./places { Clash }
 
 test "sixteen ids fill their range, though only the first may be 8" {
@@ -67,4 +69,20 @@ test "ids that are a value short are shown as a conflict, however their ranges l
     found = conflict.isolate(describe(text))
     expect found.clash is :no_values and found.is_minimal
   }
+}
+
+test "a Latin square gets the numbers that the search comes to first" with scenarios {
+  input = """
+    let g: [4][4]u8
+    for r in 0..3, c in 0..3: 49 <= g[r][c] <= 52
+    for r in 0..3, i in 0..3, j in i + 1..3: g[r][i] != g[r][j]
+    for c in 0..3, i in 0..3, j in i + 1..3: g[i][c] != g[j][c]
+    for i in 0..3: g[i][i] == 52 - i
+    g[0][1] < g[0][2]
+    """
+  with_tool(() => {
+    result = run_command("- -o image", input: input)
+    expect result.exit_code == 0 and result.stdout.starts_with("16 bytes at 0x10000")
+    expect read_file("image") == "4132231414233241"
+  })
 }

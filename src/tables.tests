@@ -1,8 +1,10 @@
 // Long tables, whose cost has to be in step with their length however they're written. Work is
 // counted and not timed here, and test/large_tables.sh has the real sizes.
 import random { Rng }
+import server/scenarios { CommandResult, run_command }
 import ./budget { Budget, usual_limit }
 import ./helpers { describe }
+import ./main { with_tool }
 import ./places { Clash }
 import ./solve { Solution }
 
@@ -193,4 +195,53 @@ test "a run that reaches the end of a field's range is passed the other way, or 
   facts = "let x: i32\nx <= 3000\nfor k in 0..6000: x != {value}\n"
   expect sorted_numbers(facts) == [-3001]
   expect solve_in_step(facts + "x >= -3000") fails Clash.no_values
+}
+
+const three_blocks = "const N = 3\nstruct Block \{ start: u32, end: u32 }\nlet b: [N]Block\n"
+
+test "the ranges of blocks that don't touch take no account of `!=`" with scenarios {
+  facts = """
+    for i in 0..N - 1: b[i].start < b[i].end
+    for i in 1..N - 1: b[i - 1].end <= b[i].start
+    for i in 1..N - 1: b[i - 1].end != b[i].start
+    """
+  map = """
+    24 bytes at 0x10000, 8-byte pointers, little-endian
+
+    offset  address  size  name        type      value
+         0  0x10000    24  b           [3]Block
+         0  0x10000     4  b[0].start  u32       0 in 0..4294967292
+         4  0x10004     4  b[0].end    u32       1 in 1..4294967293
+         8  0x10008     4  b[1].start  u32       2 in 1..4294967293
+        12  0x1000c     4  b[1].end    u32       3 in 2..4294967294
+        16  0x10010     4  b[2].start  u32       4 in 2..4294967294
+        20  0x10014     4  b[2].end    u32       5 in 3..4294967295
+
+    """
+  with_tool(() => {
+    expect run_command("-", input: three_blocks + facts) == CommandResult { stdout: map }
+  })
+}
+
+test "blocks that go down have exact ranges" with scenarios {
+  facts = """
+    for i in 1..N - 1: b[i].end <= b[i - 1].start
+    for i in 0..N - 1: b[i].start + 16 == b[i].end
+    """
+  map = """
+    24 bytes at 0x10000, 8-byte pointers, little-endian
+
+    offset  address  size  name        type      value
+         0  0x10000    24  b           [3]Block
+         0  0x10000     4  b[0].start  u32       32 in 32..4294967279
+         4  0x10004     4  b[0].end    u32       48 in 48..4294967295
+         8  0x10008     4  b[1].start  u32       16 in 16..4294967263
+        12  0x1000c     4  b[1].end    u32       32 in 32..4294967279
+        16  0x10010     4  b[2].start  u32       0 in 0..4294967247
+        20  0x10014     4  b[2].end    u32       16 in 16..4294967263
+
+    """
+  with_tool(() => {
+    expect run_command("-", input: three_blocks + facts) == CommandResult { stdout: map }
+  })
 }

@@ -1,6 +1,7 @@
 #!/bin/sh
 # Runs inputs that are far larger than a fixture, to catch deep recursion and quadratic work.
 set -eu
+. "$(dirname "$0")/helpers.sh"
 
 node='struct Node { key: i64, color: u8, next: *Node, prev: *Node }'
 
@@ -15,20 +16,19 @@ awk 'BEGIN {
     print "0 != n" i ".color != n" i ".prev.color"
   }
 }' >> list
-timeout 60 "$PROGRAM" list -o image > map
-[ "$(wc -c < image)" -eq 320000 ]
+expect_exit 0 "$PROGRAM" list -o image
+expect_equal "the image's size" "$(wc -c < image)" 320000
 
 # A fill changes only zeros: 7 bytes of padding in each node, and the link at each end of the list.
-timeout 60 "$PROGRAM" list -o filled --fill 0xff > map
-[ "$(wc -c < filled)" -eq 320000 ]
-[ "$(cmp -l image filled | awk '{ n[$2 " " $3]++ } END { for (k in n) print k, n[k] }')" = '0 377 70016' ]
+expect_exit 0 "$PROGRAM" list -o filled --fill 0xff
+expect_equal "the image's size" "$(wc -c < filled)" 320000
+changes=$(cmp -l image filled | awk '{ n[$2 " " $3]++ } END { for (k in n) print k, n[k] }')
+expect_equal 'the old byte, the new one in octal, and their count' "$changes" '0 377 70016'
 
 # One more fact conflicts with just four of those 40,000.
 echo 'n5000.key > n5002.key' > wrong
-code=0
-timeout 60 "$PROGRAM" list wrong 2> err || code=$?
-[ "$code" -eq 1 ]
-[ "$(wc -l < err)" -eq 6 ]
+expect_refusal 1 list wrong
+expect_equal "the number of the conflict's lines" "$(wc -l < err)" 6
 
 # Rings of 100,000 and 100,001 nodes through one head collapse into a single node.
 echo "$node" > rings
@@ -40,8 +40,8 @@ awk 'BEGIN {
     print ""
   }
 }' >> rings
-timeout 60 "$PROGRAM" rings -o image > map
-[ "$(wc -c < image)" -eq 32 ]
+expect_exit 0 "$PROGRAM" rings -o image
+expect_equal "the image's size" "$(wc -c < image)" 32
 
 # Each of 500 tables has the ids 0 to 15, and only its first may be 8.
 awk 'BEGIN {
@@ -52,5 +52,5 @@ awk 'BEGIN {
     for (j = 0; j < i; j++) print id " != id[" t "][" j "]"
   }
 }' > tables
-timeout 60 "$PROGRAM" tables -o image > map
-[ "$(grep -c '\[0\]  *u8  *8 in' map)" -eq 500 ]
+expect_exit 0 "$PROGRAM" tables -o image
+expect_equal 'the number of tables that start with 8' "$(grep -c '\[0\]  *u8  *8 in' out)" 500

@@ -13,7 +13,7 @@ expect_conflict numbers numbers
 # This one is past the limit too, but near enough to finish without it.
 { echo 'let x: [3000]u32'; ring 3000 'x[%d] < x[%d]'; } > shorter
 expect_conflict shorter shorter
-[ "$(tail -n 1 err)" = "$caveat" ] || fail "it wasn't cut short"
-"$PROGRAM" shorter --no-limit 2> printed || [ $? -eq 1 ]
-without_notes printed > unlimited
-sed '$d' err | cmp - unlimited
+expect_equal 'the last line' "$(tail -n 1 err)" "$caveat"
+sed '$d' err > without_caveat
+expect_refusal 1 shorter --no-limit
+expect_same_file without_caveat err

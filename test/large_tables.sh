@@ -12,8 +12,7 @@ blocks() {
 
 # Expects the file $1 to give an image of $2 u32s, each of which is the awk expression $3 of i.
 expect_words() {
-  run "$1"
-  [ "$code" -eq 0 ] || fail "it exited with $code: $(head -n 1 err)"
+  expect_exit 0 "$PROGRAM" "$1" -o image
   od -An -v -tu4 -w4 image | awk "{ i = NR - 1; if (\$1 != $3) wrong++ } END { exit wrong || NR != $2 }" ||
     fail 'the numbers are wrong'
   rm image
@@ -24,7 +23,7 @@ expect_small_conflict() {
   printf 'let p: *Block\np == &b[0]\np == null\n' > needed
   cat needed >> "$1"
   expect_conflict "$1" needed
-  [ "$(wc -l < err)" -eq 3 ] || fail 'it was cut short'
+  expect_equal "the number of the conflict's lines" "$(wc -l < err)" 3
 }
 
 in_order='for i in 1..N - 1: b[i - 1].end <= b[i].start
@@ -66,5 +65,5 @@ echo "$free_list" | blocks buried_in_free_list 20000
 expect_small_conflict buried_in_free_list
 
 printf '%s\nb[N - 1].end == 2 * N - 2\n' "$free_list" | blocks a_byte_short 20000
-run a_byte_short
-[ "$code" -eq 1 ] && grep -q '^fixture: conflict: ' err || fail "it exited with $code"
+expect_refusal 1 a_byte_short
+expect_start err 'fixture: conflict: '

@@ -2,6 +2,7 @@
 # Draws records that hold integers, pointers, arrays and each other, and has a C compiler judge each
 # size and offset in their map.
 set -eu
+. "$(dirname "$0")/helpers.sh"
 
 if ! command -v cc > /dev/null || [ "$(getconf LONG_BIT)" != 64 ]; then
   echo "needs a 64-bit C compiler" > "$SKIP_FILE"
@@ -34,7 +35,7 @@ BEGIN {
   }
 }' > facts
 
-"$PROGRAM" facts > map
+expect_exit 0 "$PROGRAM" facts
 awk 'NR > 3 {
   if (split($4, path, ".") == 1) {
     start = $1
@@ -45,7 +46,8 @@ awk 'NR > 3 {
   }
 
   print "_Static_assert(sizeof " $4 " == " $3 " && " offset_check ", \"" $4 "\");"
-}' map >> check.c
+}' out >> check.c
 
-[ "$(grep -c _Static_assert check.c)" -eq "$(grep -c -e '^let' -e '^&' facts)" ]
+expected_rows=$(grep -c -e '^let' -e '^&' facts)
+expect_equal "the number of the map's rows" "$(grep -c _Static_assert check.c)" "$expected_rows"
 cc -fsyntax-only check.c

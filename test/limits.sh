@@ -5,18 +5,15 @@ set -eu
 
 undecided='fixture: undecided: no image and no conflict was found within the limit (--no-limit searches on)'
 
-# Runs the file $1 and expects one of the exit codes in $2, with no map and the old image kept.
-expect_refusal() {
+# Runs the file $2 over an old image, and expects one of the exit codes in $1.
+expect_hard() {
   echo old > image
-  run "$1"
-  case " $2 " in *" $code "*) ;; *) fail "expected exit code $2, but got $code" ;; esac
-  [ ! -s out ] || fail 'it printed a map'
-  [ "$(cat image)" = old ] || fail 'it changed the image'
-  [ "$code" -ne 4 ] || [ "$(cat err)" = "$undecided" ] || fail "it said: $(cat err)"
+  expect_refusal "$1" "$2"
+  [ "$code" -ne 4 ] || expect_equal 'the message' "$(cat err)" "$undecided"
 }
 
 ids_above_base 11 > eleven_ids
-expect_refusal eleven_ids '1 4'
+expect_hard '1 4' eleven_ids
 
 # A Mycielski graph. It needs seven colors, but only a very long search shows that.
 awk 'BEGIN {
@@ -31,7 +28,7 @@ awk 'BEGIN {
   }
   for (e = 0; e < count; e++) print "c[" from[e] "] != c[" to[e] "]"
 }' > colors
-expect_refusal colors 4
+expect_hard 4 colors
 
 # With --no-limit, that search outlasts all of the runs below.
 timeout 300 "$PROGRAM" colors --no-limit > unlimited 2>&1 &
@@ -52,12 +49,12 @@ for seed in 1 2 3; do
         for (j = 0; j < i; j++) if (below(2)) print "c[" i "] != c[" j "]" (below(20) ? "" : " + 1")
       }
     }' > "drawn_$seed"
-  expect_refusal "drawn_$seed" '1 4'
+  expect_hard '1 4' "drawn_$seed"
 done
 
 # Many hard parts take no longer than a few.
 for copy in $(seq 40); do sed "s/c\[/c${copy}[/g; s/let c/let c$copy/" colors; done > many_graphs
-expect_refusal many_graphs 4
+expect_hard 4 many_graphs
 
-name=--no-limit
-[ -z "$(without_notes unlimited)" ] || fail "it said: $(cat unlimited)"
+last_command='colors --no-limit'
+expect_equal 'what it has printed' "$(without_notes unlimited)" ''

@@ -2,6 +2,7 @@
 # Maps an image at its base and walks it with C's own structs, so that a C compiler judges the
 # layouts and the pointers.
 set -eu
+. "$(dirname "$0")/helpers.sh"
 
 if ! command -v cc > /dev/null || [ "$(getconf LONG_BIT)" != 64 ]; then
   echo "needs a 64-bit C compiler" > "$SKIP_FILE"
@@ -29,8 +30,8 @@ first.state != second.state
 second.last == -128
 END
 
-"$PROGRAM" facts -o image --base 0x20000000 > map
-address_of() { awk -v name="$1" '$4 == name { print $2 }' map; }
+expect_exit 0 "$PROGRAM" facts -o image --base 0x20000000
+address_of() { awk -v name="$1" '$4 == name { print $2 }' out; }
 
 cat > walk.c <<END
 #include <assert.h>

@@ -1,20 +1,28 @@
 # fixture
 
-Builds a small linked memory image from layouts and facts about field paths, for testing code that
-walks raw records. It makes objects as paths need them, merges those declared equal and narrows each
-field's range. Then it writes the image and prints a map, or shows which facts conflict.
+`fixture` makes test data for code that walks raw records, so that you don't have to place every
+object and pointer by hand. You give it record layouts, and facts such as "the third node has a
+count above five, and points back to the first". It writes a small memory image in which all the
+facts hold and prints a map of it, or else it shows which facts conflict.
+
+It makes objects as paths need them, merges those that you declare equal, and narrows each field's
+range. Every image is checked against your facts before it's written, by a check that's proved.
+[How sure it is](#how-sure-it-is) says what else is proved, and what is only tested.
+
+## Running it
+Build the program in the project's top folder, and write some facts:
 
     stet build -o tmp/fixture
-
-With this in `ring.facts`:
-
+    cat > ring.facts <<'END'
     struct Node { count: u32, next: *Node }
     let head: *Node
 
     head.next.next.count > 5
     head.next.next.next == head
+    END
 
-it writes an image that can be mapped at its base address and walked as it is:
+This command then writes `ring.bin`, an image that can be mapped at its base address and walked as
+it is. In the map, `#1` to `#3` are the objects that it made.
 
     $ tmp/fixture ring.facts -o ring.bin
     56 bytes at 0x10000, 8-byte pointers, little-endian
@@ -77,12 +85,8 @@ is declared before it's used, except that a pointer can name a record that comes
 Records are laid out as in C, with each integer and pointer aligned to its own size. There are no
 bit fields, packed records, floats or casts. A byte that no fact mentions holds the fill.
 
-A list of 100,000 nodes with 500,000 facts builds in about 2 seconds. Isolating a conflict solves
-parts of the input again and again, which takes a second or so among 50,000 facts. A few dozen ids
-that all differ and just fill their range are quick, even with some values reserved.
-
 ## Lists and tables
-A sorted, doubly linked list:
+Constants, `for` lines and repeats state many facts at once. This is a sorted, doubly linked list:
 
     const N = 100
     struct Node { key: u32, next: *Node, prev: *Node }
@@ -91,14 +95,14 @@ A sorted, doubly linked list:
     for i in 1..N - 1: head.next{i}.prev == head.next{i - 1}
     head.next{N} == null
 
-A ring that's linked through an array:
+This ring is linked through an array:
 
     const SLOTS = 8
     struct Slot { next: *Slot }
     let ring: [SLOTS]Slot
     for i in 0..SLOTS - 1: ring[i].next == &ring[(i + 1) % SLOTS]
 
-Ids that all differ:
+These ids all differ:
 
     let id: [16]u8
     for i in 0..15, j in i + 1..15: id[i] != id[j]
@@ -111,8 +115,8 @@ Ids that all differ:
 | `for i in 0..3, j in i..3: FACT` | The fact for each value, in rising order, with the last variable changing fastest |
 | `head.next{3}`, `head->next{i}`, `root(.kids[0]){3}` | Steps that are repeated. `{0}` is no step, and repeats don't nest |
 
-A range includes both ends, and states nothing if its end is below its start. A variable lasts only
-for its line. Constants, variables and objects can't share a name.
+A `for` range includes both ends, and states nothing if its end is below its start. A variable lasts
+only for its line. Constants, variables and objects can't share a name.
 
 Arithmetic is exact. `/` rounds down and `%` matches it, so `-1 / 2` is -1 and `-1 % 4` is 3. A
 divisor has to be above zero, and each result has to fit in 64 bits, apart from its sign.
@@ -121,44 +125,65 @@ Each fact that a `for` line states counts by itself. A conflict or a mistake sho
 
       ids.facts:2: for i in 0..15, j in i + 1..15: id[i] != id[j] (i = 1, j = 3)
 
-The list with N = 1500, or the ring with 100,000 slots, builds in under a second.
-
-An ordered table takes time and memory roughly in step with its length, in whatever order you write
-its lines and their sides. So does a run of values that `!=` rules out. 100,000 blocks in order, a
-free list of 50,000 that don't touch, or a run of 300,000 values takes about a second or less. A
-table can still be slow or undecided if its `!=` facts make a puzzle, where moving one row up has to
-be taken back because of the rows around it.
-
 ## The limits
-**Ranges and repeats.** In one run, variables may take 2,000,000 values in all, and repeats may
-stand for 10,000,000 steps in all. More is a mistake, which says "too many", unless you give
-`--no-limit`. Within the limits they cost what their facts would if written out: 2,000,000 fields
-take about 5 seconds and 2 GB, and a list of 10,000,000 nodes about 25 seconds and 10 GB.
+There are three limits, and `--no-limit` lifts them all. They count work and don't time it, so the
+answer is the same on any machine.
 
-Many `!=` facts between fields with very few values can encode graph coloring, and a hard case of
-that takes exponential time. So that work is limited too, unless you give `--no-limit`. It's counted
-and not timed, so the answer is the same on any machine, and the times here are only a guide.
+**`for` ranges and repeats are limited.** In one run, variables may take 2,000,000 values in all,
+and repeats may stand for 10,000,000 steps in all. More is a mistake, which says "too many". Within
+the limits they cost what their facts would if written out.
 
-**The search** gives up after 2 or 3 seconds' worth. The run then exits with 4, prints no map and
-changes no file:
+**The search for numbers can give up.** Many `!=` facts between fields with very few values can
+encode graph coloring, and a hard case of that takes exponential time. At the limit, the run exits
+with 4, prints no map and changes no file:
 
     fixture: undecided: no image and no conflict was found within the limit (--no-limit searches on)
 
-Each group of fields that are compared with each other has that limit to itself. Two kinds of
-search take turns on a group, and the limit doesn't run while either is getting on with no dead end.
-A large group also gets more. So input that's only large is built, though that can take minutes if
-tens of thousands of fields in one group have just a few values each. A hard group costs more to
-search if it's joined to a large one, and may be undecided there though it's built by itself.
+Fields that are compared with each other, directly or through others, form a group, and each group
+has that limit to itself. Two kinds of search take turns on a group, and the limit doesn't run while
+either is getting on with no dead end. A large group also gets more, so input that's only large is
+built. But these may be undecided:
+- A hard group costs more to search if it's joined to a large one, and may be undecided there though
+  it's built by itself.
+- A table may be slow or undecided if its `!=` facts make a puzzle, where moving one row up has to
+  be taken back because of the rows around it.
+- Ids that all differ and are a value short are harder if their range starts at a field, as in
+  `first <= id[i] < first + 9`. Ten of those are undecided, though up to 17 are shown as a conflict
+  if their range is fixed.
 
-**Leaving out the facts that a conflict doesn't need** stops after about 3 seconds' worth, or more
-if there are over 100,000 facts. If it's cut short, or can't tell whether a fact is needed, the
-conflict is shown with the facts that remain, which still can't hold together. The run exits with 1,
-and its last line is:
+**Isolating a conflict can be cut short.** To leave out the facts that a conflict doesn't need, the
+program solves parts of the input again and again. That work has a limit, which grows with the
+number of facts once there are over 100,000 or so. If it's cut short, or can't tell whether a fact
+is needed, the conflict is shown with the facts that remain, which still can't hold together. The
+run exits with 1, and its last line is:
 
     fixture: some of these facts may not be needed (--no-limit finds out)
 
+## How long it takes
+An ordered table takes time and memory roughly in step with its length, in whatever order you write
+its lines and their sides, unless its `!=` facts make a puzzle. So does a run of values that `!=`
+rules out. These times were measured, and are only a guide.
+
+| The work | About how long |
+|-|-|
+| A few dozen ids that just fill their range, even with some values reserved | Under a second |
+| The list above with N = 1500, or the ring with 100,000 slots | Under a second |
+| 100,000 blocks in order, or a free list of 50,000 that don't touch | A second or less |
+| A run of 300,000 values that are ruled out | A second or less |
+| A list of 100,000 nodes with 500,000 facts | 2 seconds |
+| 2,000,000 fields | 5 seconds, and 2 GB |
+| A list of 10,000,000 nodes | 25 seconds, and 10 GB |
+| One group with tens of thousands of fields that have just a few values each | Up to minutes |
+| A search that gives up | 2 or 3 seconds |
+| Isolating a small conflict among 50,000 facts | A second |
+| Isolating a conflict as far as the limit allows, among 15,001 facts | 4 seconds |
+| Isolating a conflict as far as the limit allows, among 150,001 facts | 7 seconds |
+| Isolating a conflict as far as the limit allows, among 2,000,000 facts | A minute |
+
 ## How sure it is
-**Checked on every run, by a check that's proved.** The solver isn't proved. Before anything is
+`stet prove --thorough` proves the claims, and `stet test --thorough --scripts` runs the tests.
+
+**Every image is checked, by a check that's proved.** The solver isn't proved. Before anything is
 written, its image is checked, and a wrong one stops the run with exit code 101. It's proved that
 any image which passes has these properties, which src/meaning.stet spells out:
 - Every fact is true of the bytes, with numbers read in the byte order and with the sign that they
@@ -170,7 +195,7 @@ any image which passes has these properties, which src/meaning.stet spells out:
   nowhere else to be.
 - Every byte belongs to one of those objects, so there's no padding between them.
 
-**Proved**
+**These things are proved too.**
 - Only an image that passed the check is saved. It has the base and byte order that you asked for,
   and the map is drawn from that same image.
 - A run that ends in a conflict, a mistake or "undecided" writes no file, and one with `-o` that
@@ -185,27 +210,28 @@ any image which passes has these properties, which src/meaning.stet spells out:
   when the divisor isn't above zero or the answer needs more than 64 bits, apart from its sign.
 - A step of work that's counted is refused if it would pass the limit on leaving out a conflict's
   facts. That every step is counted, in proportion to its time, is only measured.
-- Without `--no-limit`, a range or a repeat is refused just when its count takes the total past the
-  limit. That the count is right is only tested, at each limit and one past it.
+- A `for` range or a repeat that's counted is refused just when its count takes the total past the
+  limit, and reading without limits counts none. That the count is right, and that `--no-limit`
+  chooses that way of reading, is only tested.
 
-**Where the check and the proofs stop.** They take the following on trust, so it's only tested:
-- Reading your options and files. That includes the default base, the precedence of operators, and
-  writing out ranges and repeats. The check wouldn't notice a fact that was skipped or misread.
-- The size and alignment of pointers and arrays.
-- What the map says. The check finds the named objects where the builder put them, and doesn't read
-  the map.
-- The last step of saving, which passes the checked bytes to the file.
+**The check and the proofs take some things on trust,** so these are only tested.
+- They trust that your options and files were read rightly. That includes the default base, the
+  precedence of operators, and writing out `for` ranges and repeats. The check wouldn't notice a
+  fact that was skipped or misread.
+- They trust the size and alignment of pointers and arrays.
+- They don't read the map. The check finds the named objects where the builder put them.
+- They trust the last step of saving, which passes the checked bytes to the file.
 
 Nor is it proved that a conflict is real, that a run ever succeeds or ends, or how much time and
 memory it takes.
 
-**Only tested.** Unless a line says otherwise, the tests draw layouts, pointer sizes and facts, and
-compare the program with plain versions that share none of its code.
+**The rest is only tested.** Unless a line says otherwise, the tests draw layouts, pointer sizes and
+facts, and compare the program with plain versions that share none of its code.
 - Facts that can hold are built: they're neither called a conflict nor stopped by the check. Facts
   that can't, such as those that need two members of a union, are reported as a conflict.
 - The facts that a conflict shows can't hold together, wherever isolating it is cut short. Unless it
   says that some may not be needed, they can hold without any one of them.
-- On a few families of input: a limit withholds an answer but never changes it, large easy input is
+- On a few families of input, a limit withholds an answer but never changes it, large easy input is
   built whatever the limit, and hard input gets an answer. With `RUN_SECONDS=10`, the scripts in
   test/ and slow/ check that a real build gives those answers in time.
 - The counted work stays within a fixed amount for each fact, plus a fixed start if a table has
@@ -217,13 +243,14 @@ compare the program with plain versions that share none of its code.
   in the image. That it changes no conflict or exit code is tested over one set of layouts.
 - A range in the map allows the value that a made-up memory has. That ranges are exact, and that
   numbers are found whenever there are any, is compared with trying every value in small cases.
-- Up to 31 ids that just fill their range are built, and up to 17 that are a value short are shown
-  as a conflict, without a long search.
-- Constants, expressions, ranges and repeats give the same bytes, map, conflict and exit code as
-  their facts written out in order. These tests draw the facts, over one set of layouts.
+- Up to 31 ids that just fill their range are built without a long search. Up to 17 that are a value
+  short are shown as a conflict, but only if their range is fixed.
+- Constants, expressions, `for` ranges and repeats give the same bytes, map, conflict and exit code
+  as their facts written out in order. These tests draw the facts, over one set of layouts.
 - No fact is lost to a comment or a line end.
-- The parser, and that sizes and offsets are exactly C's. With 8-byte pointers, a C compiler judges
-  300 drawn records, and a C program walks one image.
-- On fixed examples only: the wording of messages, the exit codes, the order of objects, which value
-  in a range is chosen, that no input is overwritten, that the map stays out of the image wherever
-  the standard streams lead, and that a write which fails leaves the old image or the new one.
+- The parser reads the input as it's described here, and sizes and offsets are exactly C's. With
+  8-byte pointers, a C compiler judges 300 drawn records, and a C program walks one image.
+- Some things are tried on fixed examples only. Those are the wording of messages, the exit codes,
+  the order of objects, which value in a range is chosen, that no input is overwritten, that the map
+  stays out of the image wherever the standard streams lead, and that a write which fails leaves the
+  old image or the new one.

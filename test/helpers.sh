@@ -39,8 +39,8 @@ expect_start() { expect_equal "the start of $1" "$(head -c "${#2}" "$1")" "$2"; 
 
 image_state() { if [ -e image ]; then od -An -v -tx1 image; else echo missing; fi; }
 
-# Runs the program with the arguments after $1, and expects one of the exit codes in $1, with no map.
-# The file `image` has to stay as it was, whether or not there is one.
+# Runs the program with the arguments after $1, and expects one of the exit codes in $1, with no
+# map. The file `image` has to stay as it was, whether or not there is one.
 expect_refusal() {
   refusal_codes=$1
   shift
